@@ -1,0 +1,60 @@
+// The auction records, as the appraiser gathered them.
+import time { Date }
+import unicode
+import ./money { Amount, Currency }
+import ./sheet { Row }
+
+pub data Lot { id: Text, description: Text, outcome: Outcome }
+
+// A lot that didn't sell has no Price. What it lists is kept as text, only to be shown.
+pub type Outcome = sold(Sale) | withdrawn(listed: Text) | unsold(listed: Text)
+
+// The price is none if it wasn't disclosed.
+pub data Sale { date: Date, house: Text, price: Price? }
+
+pub data Price { amount: Amount, currency: Currency, basis: Basis }
+
+// A hammer price is the winning bid. A total has the buyer's premium in it.
+pub type Basis = hammer | total | unknown
+
+pub fn Lot.sale(self) -> read Sale? {
+  if @outcome is :sold(sale) { sale } else { none }
+}
+
+const columns: [Str] = [
+  "id", "date", "house", "status", "price", "currency", "basis", "description",
+]
+
+pub fn read(text: Str) -> List<Lot> {
+  var lots = List<Lot>(), lines_by_id = Map<Text, Int>()
+  for row in sheet.rows(text, columns) {
+    id = row.name("id")
+    first_line = lines_by_id.get_or_insert(unicode.name_key(id), row.line)
+    if first_line != row.line { fail row.mistake("the id {id} is also on line {first_line}") }
+    lots.push(Lot { id, description: row.text("description"), outcome: read_outcome(row) })
+  }
+
+  lots
+}
+
+fn read_outcome(row: Row) -> Outcome {
+  match row.text("status").lower_ascii() {
+    "sold" =>
+      :sold(Sale { date: row.date("date"), house: row.name("house"), price: read_price(row) })
+    "withdrawn" => :withdrawn(row.text("price"))
+    "unsold" | "passed" | "bought in" => :unsold(row.text("price"))
+    else => fail row.unexpected("status", "sold, withdrawn or unsold")
+  }
+}
+
+fn read_price(row: Row) -> Price? {
+  if row.is_blank("price") { return none }
+  amount = row.amount("price")
+  if amount == 0 {
+    fail row.unexpected("price", "above 0, or blank if it wasn't disclosed")
+  }
+
+  basis = Basis.from_name(row.text("basis").lower_ascii())
+    else fail row.unexpected("basis", "hammer (without the premium), total (with it) or unknown")
+  Price { amount, currency: row.currency("currency"), basis }
+}

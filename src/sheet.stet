@@ -1,0 +1,72 @@
+// Reads the CSV files that an appraiser saves from a spreadsheet.
+import csv
+import time { Date }
+import unicode
+import ./money { Amount, Currency }
+
+pub data Mistake { line: Int, message: Text }
+
+pub type Row { pub readonly line: Int, cells: Map<Text, Text> }
+
+// Returns the rows that aren't blank. Every one of `columns` has to be in the header, even one
+// whose cells may be blank, so that a misspelled heading can't pass for a column with nothing in
+// it.
+pub fn rows(text: Str, columns: [Str]) -> List<Row> {
+  read_rows(text, columns) catch csv.ParseError(e) {
+    fail Mistake { line: e.line, message: "{e.kind.message()}" }
+  }
+}
+
+fn read_rows(text: Str, columns: [Str]) -> List<Row> {
+  var reader = csv.named_reader(text, csv.guess_separator(text))
+  reader.rename_columns(name => unicode.name_key(name))
+  for column in columns {
+    if not reader.names.has(column) {
+      fail Mistake { line: reader.line, message: "the header has no column named \"{column}\"" }
+    }
+  }
+
+  var found = List<Row>()
+  while reader.next() {
+    var cells = Map<Text, Text>()
+    for column in columns {
+      cell = reader.get(column) else panic("the header has every column")
+      cells[column] = unicode.words(cell).list().join(" ")
+    }
+
+    if cells.any((_, cell) => not cell.is_empty()) { found.push(Row { line: reader.line, cells }) }
+  }
+
+  found
+}
+
+// Returns the cell's words, with one space between them.
+pub fn Row.text(self, column: Str) -> Str {
+  @cells.get(column) else panic("the column was asked for when the file was read")
+}
+
+pub fn Row.is_blank(self, column: Str) -> Bool { @text(column).is_empty() }
+
+pub fn Row.mistake(self, message: Str) -> Mistake { Mistake { line: @line, message } }
+
+pub fn Row.unexpected(self, column: Str, expected: Str) -> Mistake {
+  found = if @is_blank(column) { "blank" } else { "\"{@text(column)}\"" }
+  @mistake("{column} is {found}, but should be {expected}")
+}
+
+pub fn Row.name(self, column: Str) -> Text {
+  if @is_blank(column) { fail @unexpected(column, "filled in") }
+  @text(column)
+}
+
+pub fn Row.date(self, column: Str) -> Date {
+  Date.parse(@text(column)) else fail @unexpected(column, "a date such as 2026-03-31")
+}
+
+pub fn Row.amount(self, column: Str) -> Amount {
+  money.parse_amount(@text(column)) else fail @unexpected(column, "an amount such as 12500.50")
+}
+
+pub fn Row.currency(self, column: Str) -> Currency {
+  money.parse_currency(@text(column)) else fail @unexpected(column, "a code such as USD")
+}

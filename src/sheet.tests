@@ -1,0 +1,21 @@
+test "columns are found by name, whatever the separator, and others are ignored" {
+  separator = each(",", ";", "\t")
+  found = rows("\u{feff}Notes, B ,A\r\nx,2,1\r\n".replace(",", separator), ["a", "b"])
+  expect found.map(row => (row.line, Text(row.text("a")), Text(row.text("b")))) == [(2, "1", "2")]
+}
+
+test "blank rows are skipped, and a cell's spacing is tidied" {
+  found = rows("a,b\n,\n\n\" oak \n chest\",\n", ["a", "b"])
+  expect found.map(row => (row.line, Text(row.text("a")))) == [(4, "oak chest")]
+}
+
+test "a missing column is a mistake" {
+  expect rows(each("", "a,c\n1,2\n"), ["b"]) fails Mistake {
+    line: 1,
+    message: "the header has no column named \"b\"",
+  }
+}
+
+test "an unquoted comma in an amount is a mistake, and doesn't shift the cells" {
+  expect rows("a,b\n1,2\n12,500,3\n", ["a", "b"]) fails Mistake { line: 3, .. }
+}
