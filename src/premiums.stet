@@ -1,0 +1,82 @@
+// Each auction house's buyer's premium, by currency and by when it took effect.
+import time { Date }
+import unicode
+import ./money { Amount, Currency }
+import ./schedule { Hundredths, Percent, Schedule, Tier }
+import ./sheet { Row }
+
+// Terms with no date apply until the house's first dated ones.
+pub data Terms { since: Date?, schedule: Schedule }
+
+pub type Premiums { terms: Map<Saleroom, List<Terms>> }
+
+// A house's tiers are amounts of money, so it has separate terms for each currency.
+data Saleroom { house_key: Text, currency: Currency }
+
+fn saleroom(house: Str, currency: Currency) -> Saleroom {
+  // Catalogs and word processors disagree about the apostrophe in a name.
+  Saleroom { house_key: unicode.name_key(house).replace("’", "'"), currency }
+}
+
+pub fn Premiums.new() -> Premiums { Premiums { terms: Map() } }
+
+// Returns the schedule that was in effect on the date.
+pub fn Premiums.find(self, house: Str, currency: Currency, date: Date) -> Schedule? {
+  history = try @terms.get(saleroom(house, currency))
+  in_effect = history.filter(terms => terms.first_day() <= date.day_number())
+  in_effect.max_by(terms => terms.first_day())?.schedule
+}
+
+fn Terms.first_day(self) -> Int {
+  if @since is some(date) { date.day_number() } else { Int.min_value() }
+}
+
+pub fn read(text: Str) -> Premiums {
+  rows = sheet.rows(text, ["house", "currency", "since", "above", "percent"])
+  by_terms = rows.group_by(row => {
+    since = if row.is_blank("since") { none } else { row.date("since") }
+    (saleroom(row.name("house"), row.currency("currency")), since)
+  })
+
+  var premiums = Premiums.new()
+  for (room, since), tier_rows in by_terms {
+    premiums.terms.get_or_insert(room, []).push(Terms { since, schedule: read_schedule(tier_rows) })
+  }
+
+  premiums
+}
+
+fn read_schedule(rows: [Row]) -> Schedule {
+  var tiers = List<Tier>()
+  for (above, row) in rows.map(row => (read_above(row), row)).sorted_by(pair => pair.0) {
+    if tiers.is_empty() and above != 0 {
+      fail row.mistake("the lowest tier for this house, currency and date has to start at 0")
+    }
+
+    if tiers.last()?.above == above {
+      fail row.mistake("another tier for this house, currency and date starts at the same amount")
+    }
+
+    tiers.push(Tier { above, percent: read_percent(row) })
+  }
+
+  Schedule { tiers }
+}
+
+fn read_above(row: Row) -> Amount {
+  if row.is_blank("above") { 0 } else { row.amount("above") }
+}
+
+fn read_percent(row: Row) -> Percent {
+  text = row.text("percent")
+  number = money.parse_decimal<Hundredths>(text.trim_suffix("%").trim())
+  percent = (if number is some(value) { Percent.of(value) } else { none })
+    else fail row.unexpected("percent", "from 0 to 100, such as 26.5")
+
+  // A spreadsheet may save 25% as 0.25.
+  if 0 < percent < 1 and not text.ends_with("%") {
+    fail row.unexpected("percent", "a percentage, such as 25 for a quarter, or end with %")
+  }
+
+  percent
+}

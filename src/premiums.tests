@@ -1,0 +1,41 @@
+import ./sheet { Mistake }
+
+fn read_lines(lines: Str) -> Premiums { read("house,currency,since,above,percent\n{lines}") }
+
+fn Premiums.on_1000(self, house: Str, currency: Currency, date: Str) -> Amount? {
+  day = Date.parse(date) else panic("that's a date")
+  @find(house, currency, day).map(found => found.premium(1000))
+}
+
+test "tiers may be listed in any order, and a house spelled in any case" {
+  premiums = read_lines("Ashby's,GBP,,600,10%\nASHBY'S,gbp,,,25")
+  expect premiums.on_1000("ashby’s", "GBP", "2026-01-01") == 190
+}
+
+test "a sale gets the terms that were in effect on its date" {
+  premiums = read_lines("A,GBP,2025-06-01,0,26\nA,GBP,,0,20\nA,GBP,2024-01-01,0,25")
+  expect premiums.on_1000("A", "GBP", "2023-12-31") == 200
+  expect premiums.on_1000("A", "GBP", "2025-05-31") == 250
+  expect premiums.on_1000("A", "GBP", "2025-06-01") == 260
+}
+
+test "terms aren't borrowed from another house, another currency or a later date" {
+  premiums = read_lines("A,GBP,2025-06-01,0,26")
+  expect premiums.on_1000("B", "GBP", "2026-01-01") is none
+  expect premiums.on_1000("A", "USD", "2026-01-01") is none
+  expect premiums.on_1000("A", "GBP", "2025-05-31") is none
+}
+
+test "tiers that leave a gap or overlap are refused" {
+  expect read_lines("A,GBP,,500,20") fails Mistake { line: 2, .. }
+  expect read_lines("A,GBP,,0,25\nA,GBP,,0,20") fails Mistake { line: 3, .. }
+}
+
+test "a percentage has to be from 0 to 100" {
+  expect read_lines("A,GBP,,0,{each("", "-1", "100.01", "a fifth")}") fails Mistake { line: 2, .. }
+}
+
+test "a fraction isn't taken for a percentage" {
+  expect read_lines("A,GBP,,0,0.25") fails Mistake { line: 2, .. }
+  expect read_lines("A,GBP,,0,0.25%").on_1000("A", "GBP", "2026-01-01") == 2.50
+}
