@@ -1,0 +1,85 @@
+// The appraiser's dated exchange rates.
+import time { Date }
+import ./money { Amount, Currency, Money }
+import ./sheet { Row }
+
+type Ratio = Decimal(12)
+pub type Rate = Ratio where it > 0
+
+// On `date`, one unit of `base` bought `rate` units of `counter`.
+pub data Quote { date: Date, base: Currency, counter: Currency, rate: Rate }
+
+pub fn Quote.is_between(self, a: Currency, b: Currency) -> Bool {
+  (@base == a and @counter == b) or (@base == b and @counter == a)
+}
+
+// Converts an amount in one of the quote's currencies to the other, to the nearest cent. Returns
+// none if that's too large to hold.
+pub fn Quote.convert(self, amount: Amount, currency: Currency) -> Amount? {
+  // The result is within half a cent of the exact value.
+  claim if result is some(value) and currency == @base {
+    2 * (value.units * 1_000_000_000_000 - amount.units * @rate.units).abs() <= 1_000_000_000_000
+  }
+
+  claim if result is some(value) and currency != @base {
+    2 * (value.units * @rate.units - amount.units * 1_000_000_000_000).abs() <= @rate.units
+  }
+
+  if currency == @base {
+    Amount.of(try Money(amount).mul(Ratio(@rate), :half_up))
+  } else {
+    Amount.of(try Money(amount).mul_div_decimal(Ratio(1), Ratio(@rate), :half_up))
+  }
+}
+
+// Each pair's quotes are in order of date.
+pub type Rates { by_pair: Map<(Currency, Currency), List<Quote>> }
+  claim every pair, quotes in @by_pair {
+    every quote in quotes { (quote.base, quote.counter) == pair }
+  }
+
+pub fn Rates.of(quotes: [Quote]) -> Rates {
+  in_order = quotes.sorted_by(quote => quote.date)
+  Rates { by_pair: in_order.group_by(quote => (quote.base, quote.counter)) }
+}
+
+// Returns the newest quote between two currencies that isn't after the date. If that day has one in
+// each direction, it's the one from `source` to `target`.
+pub fn Rates.latest(self, source: Currency, target: Currency, date: Date) -> Quote? {
+  claim if result is some(quote) { quote.is_between(source, target) and quote.date <= date }
+
+  direct = @latest_from(source, target, date)
+  inverse = @latest_from(target, source, date) else return direct
+  if direct is some(quote) and quote.date >= inverse.date { quote } else { inverse }
+}
+
+fn Rates.latest_from(self, base: Currency, counter: Currency, date: Date) -> Quote? {
+  quotes = try @by_pair.get((base, counter))
+  quotes[..quotes.partition_point(quote => quote.date <= date)].last()
+}
+
+pub fn read(text: Str) -> Rates {
+  var quotes = List<Quote>(), seen = Map<(Date, Currency, Currency), (Rate, Int)>()
+  for row in sheet.rows(text, ["date", "from", "to", "rate"]) {
+    quote = read_quote(row)
+    key = (quote.date, quote.base, quote.counter)
+    (rate, line) = seen.get_or_insert(key, (quote.rate, row.line))
+    if rate != quote.rate {
+      fail row.mistake("line {line} has a different rate for the same day")
+    }
+
+    quotes.push(quote)
+  }
+
+  Rates.of(quotes)
+}
+
+fn read_quote(row: Row) -> Quote {
+  base = row.currency("from")
+  counter = row.currency("to")
+  number = money.parse_decimal<Ratio>(row.text("rate"))
+  rate = (if number is some(value) { Rate.of(value) } else { none })
+    else fail row.unexpected("rate", "a number such as 1.2745, above 0 and with at most 12 places")
+  if base == counter and rate != 1 { fail row.mistake("from and to are the same currency") }
+  Quote { date: row.date("date"), base, counter, rate }
+}
