@@ -4,7 +4,13 @@ import unicode
 import ./money { Amount, Currency }
 import ./sheet { Row }
 
-pub data Lot { id: Text, description: Text, outcome: Outcome }
+// `earlier` names other records of the same piece, which needn't be in the file.
+pub data Lot { id: Id, earlier: List<Id>, description: Text, outcome: Outcome }
+
+// Ids are shown as they were typed, and compared by their keys, which ignore case.
+pub data Id { text: Text, key: Text }
+
+pub fn Id.new(text: Str) -> Id { Id { text, key: unicode.name_key(text) } }
 
 // A lot that didn't sell has no Price. What it lists is kept as text, only to be shown.
 pub type Outcome = sold(Sale) | withdrawn(listed: Text) | unsold(listed: Text)
@@ -22,19 +28,37 @@ pub fn Lot.sale(self) -> read Sale? {
 }
 
 const columns: [Str] = [
-  "id", "date", "house", "status", "price", "currency", "basis", "description",
+  "id", "date", "house", "status", "price", "currency", "basis", "earlier", "description",
 ]
 
 pub fn read(text: Str) -> List<Lot> {
   var lots = List<Lot>(), lines_by_id = Map<Text, Int>()
   for row in sheet.rows(text, columns) {
-    id = row.name("id")
-    first_line = lines_by_id.get_or_insert(unicode.name_key(id), row.line)
-    if first_line != row.line { fail row.mistake("the id {id} is also on line {first_line}") }
-    lots.push(Lot { id, description: row.text("description"), outcome: read_outcome(row) })
+    id = Id(row.name("id"))
+    if id.text.has(';') {
+      fail row.unexpected("id", "free of semicolons, which separate ids")
+    }
+
+    first_line = lines_by_id.get_or_insert(id.key, row.line)
+    if first_line != row.line {
+      fail row.mistake("the id {id.text} is also on line {first_line}")
+    }
+
+    description = row.text("description")
+    lots.push(Lot { id, earlier: read_earlier(row), description, outcome: read_outcome(row) })
   }
 
   lots
+}
+
+// Taken as an id, one of these would make a single piece of all the records that use it.
+const placeholders: [Str] = ["-", "--", "–", "—", "?", "n/a", "na", "no", "none", "unknown", "yes"]
+
+fn read_earlier(row: Row) -> List<Id> {
+  names = row.text("earlier").split(';').filter(name => not name.is_blank())
+  ids = names.map(name => Id(name.trim()))
+  if ids.any(id => placeholders.has(id.key)) { fail row.unexpected("earlier", "ids, or blank") }
+  ids
 }
 
 fn read_outcome(row: Row) -> Outcome {

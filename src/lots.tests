@@ -1,7 +1,7 @@
 import ./sheet { Mistake }
 
 fn read_lines(lines: Str) -> List<Lot> {
-  read("id,date,house,status,price,currency,basis,description\n{lines}")
+  read("id,date,house,status,price,currency,basis,description,earlier\n{lines}")
 }
 
 fn mistake_in(lines: Str) -> Text {
@@ -13,28 +13,39 @@ test "a sale is read" {
   date = Date.of(2026, 3, 5) else panic("that's a date")
   price = Price { amount: 1200, currency: "GBP", basis: :hammer }
   sale = Sale { date, house: "Ashby", price }
-  expect read_lines(`A1,2026-03-05,Ashby,Sold,"1,200",gbp,Hammer,Oak chest`)
-    == [Lot { id: "A1", description: "Oak chest", outcome: :sold(sale) }]
+  expect read_lines(`A1,2026-03-05,Ashby,Sold,"1,200",gbp,Hammer,Oak chest,B1; b2;`) == [
+    Lot {
+      id: Id("A1"),
+      earlier: [Id("B1"), Id("b2")],
+      description: "Oak chest",
+      outcome: :sold(sale),
+    },
+  ]
 }
 
 test "a sale's price may be undisclosed" {
-  expect read_lines("A1,2026-03-05,Ashby,sold,,,,")[0].outcome is :sold(Sale { price: none, .. })
+  expect read_lines("A1,2026-03-05,Ashby,sold,,,,,")[0].outcome is :sold(Sale { price: none, .. })
 }
 
 test "a lot that didn't sell may list anything" {
-  expect read_lines("A1,spring,,withdrawn,est. 5-8k,?,?,")[0].outcome == :withdrawn("est. 5-8k")
-  expect read_lines("A1,,,{each("unsold", "passed", "Bought in")},900,,,")[0].outcome
+  expect read_lines("A1,spring,,withdrawn,est. 5-8k,?,?,,")[0].outcome == :withdrawn("est. 5-8k")
+  expect read_lines("A1,,,{each("unsold", "passed", "Bought in")},900,,,,")[0].outcome
     == :unsold("900")
 }
 
 test "a mistake names its line and cell" {
-  expect mistake_in("A1,,,withdrawn,,,,\na1,,,unsold,,,,") == "3: the id a1 is also on line 2"
-  expect mistake_in(",,,withdrawn,,,,") == "2: id is blank, but should be filled in"
-  expect mistake_in("A1,2026-03-05,Ashby,,5,GBP,total,")
+  expect mistake_in("A1,,,withdrawn,,,,,\na1,,,unsold,,,,,") == "3: the id a1 is also on line 2"
+  expect mistake_in(",,,withdrawn,,,,,") == "2: id is blank, but should be filled in"
+  expect mistake_in("A1,2026-03-05,Ashby,,5,GBP,total,,")
     == "2: status is blank, but should be sold, withdrawn or unsold"
-  expect mistake_in("A1,2026-02-30,Ashby,sold,5,GBP,total,")
+  expect mistake_in("A1,2026-02-30,Ashby,sold,5,GBP,total,,")
     == `2: date is "2026-02-30", but should be a date such as 2026-03-31`
-  expect mistake_in("A1,2026-03-05,Ashby,sold,0,GBP,total,").starts_with(`2: price is "0"`)
-  expect mistake_in("A1,2026-03-05,Ashby,sold,5,£,total,").starts_with(`2: currency is "£"`)
-  expect mistake_in("A1,2026-03-05,Ashby,sold,5,GBP,,").starts_with("2: basis is blank")
+  expect mistake_in("A1,2026-03-05,Ashby,sold,0,GBP,total,,").starts_with(`2: price is "0"`)
+  expect mistake_in("A1,2026-03-05,Ashby,sold,5,£,total,,").starts_with(`2: currency is "£"`)
+  expect mistake_in("A1,2026-03-05,Ashby,sold,5,GBP,,,").starts_with("2: basis is blank")
+}
+
+test "a placeholder isn't taken for a reference" {
+  expect mistake_in("A1,,,unsold,,,,,N/A") == `2: earlier is "N/A", but should be ids, or blank`
+  expect mistake_in("A;1,,,unsold,,,,,").starts_with(`2: id is "A;1"`)
 }

@@ -1,0 +1,142 @@
+// Works out which records are of the same piece, and which of them is its latest sale.
+import graph { Graph, UnionFind }
+import ./lots { Lot }
+
+// The keys of every id by which a record knows its piece.
+fn names(lot: Lot) -> List<Text> {
+  claim result.has(lot.id.key) and every id in lot.earlier { result.has(id.key) }
+
+  var keys = lot.earlier.map(id => id.key)
+  keys.push(lot.id.key)
+  keys
+}
+
+// True if one record refers to the other, or both refer to the same id.
+pub spec fn are_linked(a: Lot, b: Lot) -> Bool {
+  (any id in a.earlier { id.key == b.id.key })
+    or (any id in b.earlier { id.key == a.id.key })
+    or any id in a.earlier {
+      any other in b.earlier { id.key == other.key }
+    }
+}
+
+// Returns a number for each record, which it shares with the other records of its piece.
+pub fn identify(records: [Lot]) -> List<Size> {
+  claim result.size == records.size
+  claim every i, a in records {
+    every j, b in records {
+      if are_linked(a, b) { result[i] == result[j] }
+    }
+  }
+
+  var pieces = UnionFind.new(), first_to_name = Map<Text, Size>()
+  for i, lot in records {
+    invariant every j in 0..i { is_joined(pieces, first_to_name, j, names(records[j])) }
+
+    keys = names(lot)
+    for at, key in keys {
+      invariant every j in 0..i { is_joined(pieces, first_to_name, j, names(records[j])) }
+      invariant is_joined(pieces, first_to_name, i, keys[..at])
+
+      _ = pieces.union(i, first_to_name.get_or_insert(key, i))
+    }
+  }
+
+  prove every i, a in records {
+    every j, b in records {
+      if are_linked(a, b) { pieces.smallest_in_set(i) == pieces.smallest_in_set(j) }
+    }
+  } by {
+    prove if are_linked(a, b) {
+      any key in names(a) { names(b).has(key) }
+    }
+
+    prove is_joined(pieces, first_to_name, i, names(a))
+    prove is_joined(pieces, first_to_name, j, names(b))
+  }
+
+  pieces.labels(records.size)
+}
+
+spec fn is_joined(
+  pieces: UnionFind,
+  first_to_name: Map<Text, Size>,
+  at: Int,
+  keys: [Text],
+) -> Bool {
+  every key in keys {
+    first_to_name.get(key) is some(first)
+      and pieces.smallest_in_set(first) == pieces.smallest_in_set(at)
+  }
+}
+
+// Returns the position of the latest sale of each record's piece, or none if the piece never sold.
+pub fn latest_sales(records: [Lot]) -> List<Size?> {
+  claim result.size == records.size
+  claim every i, a in records {
+    every j, b in records {
+      if are_linked(a, b) { result[i] == result[j] }
+    }
+  }
+
+  claim every i, lot in records {
+    if lot.outcome is :sold(sale) {
+      result[i] is some(k)
+        and k < records.size
+        and result[k] == k
+        and records[k].outcome is :sold(latest)
+        and sale.date <= latest.date
+    }
+  }
+
+  pieces = identify(records)
+  is_earlier = named_as_earlier(records)
+  var latest = Map<Size, Size>()
+  for i, lot in records {
+    invariant every piece, k in latest {
+      k < i and pieces[k] == piece and records[k].outcome is :sold(_)
+    }
+
+    invariant every j in 0..i {
+      if records[j].outcome is :sold(seen) {
+        latest.get(pieces[j]) is some(k)
+          and records[k].outcome is :sold(best)
+          and seen.date <= best.date
+      }
+    }
+
+    sale = lot.sale() else continue
+    if latest.get(pieces[i]) is some(k) {
+      best = records[k].sale() else panic("only sales are kept")
+
+      // Within one day the references decide, and then the ids, so the order of rows never does.
+      rank = (sale.date, not is_earlier[i], lot.id.key[..])
+      if rank < (best.date, not is_earlier[k], records[k].id.key[..]) { continue }
+    }
+
+    latest[pieces[i]] = i
+  }
+
+  pieces.map(piece => latest.get(piece))
+}
+
+// Returns the position of each record, by the key of its id.
+pub fn positions(records: [Lot]) -> Map<Text, Int> {
+  var found = Map<Text, Int>()
+  for i, lot in records { found[lot.id.key] = i }
+  found
+}
+
+// Returns a flag for each record, which is set if some sale's chain of references leads to it.
+fn named_as_earlier(records: [Lot]) -> List<Bool> {
+  by_key = positions(records)
+  var references = List<List<Int>>(), starts = List<Int>()
+  for lot in records {
+    others = lot.earlier.filter(id => id.key != lot.id.key).filter_map(id => by_key.get(id.key))
+    if lot.outcome is :sold(_) { starts.extend(others) }
+    references.push(others)
+  }
+
+  // allow(slow-guard): it checks the starts once, in less time than the search takes.
+  Graph.of_lists(references).reached(starts)
+}
