@@ -1,5 +1,3 @@
-import ./sheet { Mistake }
-
 fn read_lines(lines: Str) -> List<Lot> {
   read("id,date,house,status,price,currency,basis,description,earlier\n{lines}")
 }

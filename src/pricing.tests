@@ -1,0 +1,33 @@
+import ./samples
+
+fn restated(date: Str, price: Str) -> Pricing {
+  records = samples.records(["a,{date},A,sold,{price},,"])
+  restate(records[0].sale() else panic("it sold"), samples.footing())
+}
+
+test "a sale comes to the same total whether or not its record includes the premium" {
+  expect restated("2026-01-01", each("2000,GBP,hammer", "2450,GBP,total"))
+    is :priced(Working { paid: 2450, total: 4900, .. })
+}
+
+test "tiers apply in the sale's currency, before it's converted" {
+  expect restated("2026-01-01", "1000,GBP,hammer") is :priced(Working { total: 2500, .. })
+}
+
+test "a rate is good for the allowed number of days after its date, and not before it" {
+  expect restated("2026-02-01", "1,GBP,total") is :priced(_)
+  expect restated("2026-02-02", "1,GBP,total") is :unpriced(:stale_rate(_))
+  expect restated("2025-12-31", "1,GBP,total") == :unpriced(:no_rate("GBP"))
+}
+
+test "nothing is guessed" {
+  expect restated("2026-01-01", ",,") == :unpriced(:no_price)
+  expect restated("2026-01-01", "1,USD,unknown") == :unpriced(:unknown_basis)
+  expect restated("2026-01-01", "1,USD,hammer") == :unpriced(:no_premium("USD"))
+  expect restated("2026-01-01", "1,EUR,total") == :unpriced(:no_rate("EUR"))
+}
+
+test "a total too large to hold is a gap, and not a crash" {
+  expect restated("2026-01-01", "90000000000000000,GBP,{each("hammer", "total")}")
+    == :unpriced(:too_large)
+}

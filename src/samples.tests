@@ -1,0 +1,20 @@
+// Inputs that several modules' tests share.
+import ./lots { Lot }
+import ./premiums
+import ./pricing { Footing }
+import ./rates
+
+// Dollars, with one house that charges 25% up to 1,000 and 20% above, and one rate for pounds.
+pub fn footing() -> Footing {
+  Footing {
+    currency: "USD",
+    premiums: premiums.read("house,currency,since,above,percent\nA,GBP,,0,25\nA,GBP,,1000,20"),
+    rates: rates.read("date,from,to,rate\n2026-01-01,GBP,USD,2"),
+    max_rate_age: 31,
+  }
+}
+
+pub fn records(lines: [Str]) -> List<Lot> {
+  header = "id,date,house,status,price,currency,basis,earlier,description"
+  lots.read("{header}\n{lines.join("\n")}")
+}
