@@ -1,0 +1,108 @@
+// Decides how each record is treated, and draws the range from those that count.
+import ./estimate { Estimate }
+import ./lots { Lot }
+import ./money { Amount }
+import ./pieces { are_linked }
+import ./pricing { Footing, Gap, Pricing, Working, is_restated }
+
+pub type Treatment =
+  | counted(Working)
+  | unpriced(Gap)                  // its piece's latest sale, which can't be restated
+  | resold(latest: Size, Pricing)  // replaced by the sale at this position
+  | withdrawn(listed: Text)
+  | unsold(listed: Text)
+
+pub fn Treatment.counted_total(self) -> Amount? {
+  if self is :counted(working) { working.total } else { none }
+}
+
+// There's a treatment for each record, in the same order.
+pub data Appraisal { treatments: List<Treatment>, range: Estimate? }
+
+pub fn appraise(records: [Lot], footing: Footing) -> Appraisal {
+  claim result.treatments.size == records.size
+  claim result.range == estimate.of(result.treatments.filter_map(each => each.counted_total()))
+
+  // Only sales count, and each at its restated price.
+  claim every i, lot in records {
+    if result.treatments[i] is :counted(working) {
+      lot.outcome is :sold(sale) and is_restated(sale, footing, working)
+    }
+  }
+
+  // Only a sale that counts or can't be priced ever replaces another, so a withdrawn lot doesn't.
+  claim every treatment in result.treatments {
+    if treatment is :resold(k, _) {
+      k < records.size and result.treatments[k] is :counted(_) | :unpriced(_)
+    }
+  }
+
+  // A record counts exactly when it's its piece's latest sale and can be priced.
+  claim every i, lot in records {
+    (result.treatments[i] is :counted(_))
+      == (lot.outcome is :sold(sale)
+        and pieces.latest_sales(records)[i] == i
+        and pricing.restate(sale, footing) is :priced(_))
+  }
+
+  latest = pieces.latest_sales(records)
+  treatments = List.filled_by(records.size, i => treat(records[i], i, latest[i], footing))
+  Appraisal { treatments, range: estimate.of(treatments.filter_map(each => each.counted_total())) }
+}
+
+// A piece whose latest sale can't be priced doesn't fall back on an earlier one.
+fn treat(lot: Lot, position: Size, latest_sale: Size?, footing: Footing) -> Treatment {
+  match lot.outcome {
+    :withdrawn(listed) => :withdrawn(listed)
+    :unsold(listed) => :unsold(listed)
+    :sold(sale) => {
+      latest = latest_sale else panic("a piece that sold has a latest sale")
+      priced = pricing.restate(sale, footing)
+      if latest != position { return :resold(latest, priced) }
+      match priced {
+        :priced(working) => :counted(working)
+        :unpriced(gap) => :unpriced(gap)
+      }
+    }
+  }
+}
+
+// True if `chain` lists positions of records, each of which is linked to the one before it.
+pub spec fn is_chain(records: [Lot], chain: [Size]) -> Bool {
+  chain.size > 0
+    and (every at in chain { at < records.size })
+    and every n in 1..chain.size { are_linked(records[chain[n - 1]], records[chain[n]]) }
+}
+
+// If a record counts, no other record at the end of any chain from it counts, or sold after it.
+pub proof fn a_piece_counts_once_at_its_latest_sale(
+  records: [Lot],
+  footing: Footing,
+  chain: [Size],
+) {
+  require is_chain(records, chain)
+  require appraise(records, footing).treatments[chain[0]] is :counted(_)
+
+  spec first = chain[0]
+  spec last = chain[chain.size - 1]
+  claim if appraise(records, footing).treatments[last] is :counted(_) { last == first }
+  claim if records[first].outcome is :sold(counted) and records[last].outcome is :sold(other) {
+    other.date <= counted.date
+  }
+
+  chain_agrees(records, pieces.latest_sales(records), chain, chain.size - 1)
+}
+
+// What's the same for every two linked records is the same all along a chain.
+proof fn chain_agrees(records: [Lot], latest: [Size?], chain: [Size], n: Int) {
+  require is_chain(records, chain), 0 <= n < chain.size, latest.size == records.size
+  require every i, a in records {
+    every j, b in records {
+      if are_linked(a, b) { latest[i] == latest[j] }
+    }
+  }
+
+  claim latest[chain[n]] == latest[chain[0]]
+
+  if n > 0 { chain_agrees(records, latest, chain, n - 1) }
+}

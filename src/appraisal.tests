@@ -1,0 +1,32 @@
+import ./samples
+
+fn appraised(lines: [Str]) -> Appraisal { appraise(samples.records(lines), samples.footing()) }
+
+test "the range is drawn from each piece's latest sale, restated" {
+  appraisal = appraised([
+    "a,2024-01-01,A,sold,9000,USD,total,,",
+    "b,2025-01-01,A,sold,8000,EUR,total,a,",
+    "c,2026-01-05,A,sold,100,GBP,hammer,b,",
+    "d,2026-01-05,A,sold,350,USD,total,,",
+  ])
+  expect appraisal.treatments
+    is [:resold(2, :priced(_)), :resold(2, :unpriced(_)), :counted(_), :counted(_)]
+  expect appraisal.range == Estimate { low: 250, median: 300, high: 350, set_aside: 0 }
+}
+
+test "a lot that didn't sell neither counts nor replaces a sale" {
+  appraisal = appraised([
+    "a,2024-01-01,A,sold,100,USD,total,,",
+    "b,2025-01-01,A,{each("withdrawn", "unsold")},9000,USD,total,a,",
+  ])
+  expect appraisal.range == Estimate { low: 100, median: 100, high: 100, set_aside: 0 }
+}
+
+test "an earlier sale doesn't stand in for a latest one that can't be priced" {
+  appraisal = appraised([
+    "a,2024-01-01,A,sold,100,USD,total,,",
+    "b,2025-01-01,A,sold,{each(",,", "200,EUR,total")},a,",
+  ])
+  expect appraisal.treatments is [:resold(1, _), :unpriced(_)]
+  expect appraisal.range is none
+}
