@@ -3,7 +3,7 @@ import time { Date }
 import ./money { Amount, Currency, Money }
 import ./sheet { Row }
 
-type Ratio = Decimal(12)
+pub type Ratio = Decimal(12)
 pub type Rate = Ratio where it > 0
 
 // On `date`, one unit of `base` bought `rate` units of `counter`.

@@ -1,0 +1,124 @@
+// Words an appraisal so that a reader can check every figure by hand.
+import printf
+import ./appraisal { Appraisal, Treatment }
+import ./estimate { Estimate }
+import ./lots { Lot }
+import ./money { Amount, Currency }
+import ./pricing { Footing, Gap, Premium, Pricing, Working }
+import ./rates { Quote }
+
+pub fn write(records: [Lot], outcome: Appraisal, footing: Footing) -> Text {
+  var lines = summary(outcome, footing.currency)
+  for i, lot in records {
+    lines.push("")
+    lines.push(heading(lot))
+    for line in explain(outcome.treatments[i], records, outcome.range, footing) {
+      lines.push("  {line}")
+    }
+  }
+
+  // Descriptions are often pasted from other people's pages, and mustn't control the terminal.
+  lines.map(line => "{printf.replace_control_chars(line)}\n").join("")
+}
+
+fn cash(amount: Amount, currency: Currency) -> Text { "{currency} {money.show(amount)}" }
+
+fn summary(outcome: Appraisal, currency: Currency) -> List<Text> {
+  totals = outcome.treatments.filter_map(each => each.counted_total())
+  tally = "Counted:     {totals.size} of {outcome.treatments.size.with_noun("record", "records")}"
+  range = outcome.range else return ["Value range: none, since no sale could be counted", tally]
+  method = match range.set_aside {
+    0 => "from the lowest price to the highest"
+    1 => "the middle prices, passing over the lowest and the highest"
+    count => "the middle prices, passing over the {count} lowest and the {count} highest"
+  }
+
+  [
+    "Value range: {cash(range.low, currency)} to {money.show(range.high)}, with buyer's premium",
+    "Median:      {cash(range.median, currency)}",
+    tally,
+    "Method:      {method}",
+  ]
+}
+
+fn heading(lot: Lot) -> Text {
+  var parts: List<Text> = [lot.id.text]
+  if lot.sale() is some(sale) { parts.push("{sale.date}  {sale.house}") }
+  if not lot.description.is_empty() { parts.push(lot.description) }
+  parts.join("  ")
+}
+
+fn explain(treatment: Treatment, records: [Lot], range: Estimate?, footing: Footing) -> List<Text> {
+  match treatment {
+    :counted(working) => {
+      place = placement(working.total, range else panic("a counted sale makes a range"))
+      ["Counted at {cash(working.total, footing.currency)}, {place}."] + steps(working, footing)
+    }
+    :unpriced(gap) => ["Left out: {describe_gap(gap, footing)}."]
+    :resold(latest, priced) => explain_resale(records[latest], priced, footing)
+    :withdrawn(listed) => ["Left out: withdrawn from the auction.{ignored(listed)}"]
+    :unsold(listed) => ["Left out: it didn't sell.{ignored(listed)}"]
+  }
+}
+
+fn placement(total: Amount, range: Estimate) -> Str {
+  if total < range.low { return "below the range" }
+  if total > range.high { "above the range" } else { "within the range" }
+}
+
+fn ignored(listed: Str) -> Text {
+  if listed.is_empty() { "" } else { " Its listed figure, {listed}, is ignored." }
+}
+
+fn explain_resale(latest: Lot, priced: Pricing, footing: Footing) -> List<Text> {
+  sale = latest.sale() else panic("only a sale replaces another")
+  verdict = "Left out: the same piece's latest sale is {latest.id.text}, on {sale.date}."
+  match priced {
+    :priced(working) => [verdict] + steps(working, footing)
+    :unpriced(gap) => [verdict, "It isn't restated, since {describe_gap(gap, footing)}."]
+  }
+}
+
+fn steps(working: Working, footing: Footing) -> List<Text> {
+  currency = working.recorded.currency
+  recorded = cash(working.recorded.amount, currency)
+  paid = cash(working.paid, currency)
+  var lines = List<Text>()
+  if working.premium is some(premium) {
+    lines.push("{recorded} hammer + {money.show(premium.amount)} premium = {paid}")
+    lines.push("The premium is {describe_bands(premium)}.")
+  } else {
+    lines.push("{recorded} already includes the premium.")
+  }
+
+  if working.quote is some(quote) {
+    lines.push("{paid} = {cash(working.total, footing.currency)}, at {describe_quote(quote)}")
+  }
+
+  lines
+}
+
+fn describe_bands(premium: Premium) -> Text {
+  premium.bands
+    .filter(band => band.amount > 0)
+    .map(band => "{band.percent.text().without_trailing_zeros()}% of {money.show(band.amount)}")
+    .join(" + ")
+}
+
+fn describe_quote(quote: Quote) -> Text {
+  "{quote.rate.text().without_trailing_zeros()} {quote.counter} per {quote.base} ({quote.date})"
+}
+
+fn describe_gap(gap: Gap, footing: Footing) -> Text {
+  match gap {
+    :no_price => "its price wasn't disclosed"
+    :unknown_basis => "it isn't known whether its price includes the premium"
+    :no_premium(currency) => "there's no {currency} premium for this house on this date"
+    :no_rate(currency) => "there's no {currency}/{footing.currency} rate on or before this date"
+    :stale_rate(quote) => {
+      limit = footing.max_rate_age.with_noun("day", "days")
+      "the last {quote.base}/{quote.counter} rate, of {quote.date}, was more than {limit} old"
+    }
+    :too_large => "its total is too large to work out"
+  }
+}
