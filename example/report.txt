@@ -3,6 +3,10 @@ Median:      USD 15,125.00
 Counted:     6 of 11 records
 Method:      the middle prices, passing over the lowest and the highest
 
+Cautions
+  - Left out for want of a price, premium or rate: F1.
+  - Possible resale: C1, H1 are described alike, but no reference links them, so they're treated as different pieces.
+
 A1  2021-06-15  Ashby's  Walnut bureau, Hartley family
   Left out: the same piece's latest sale is A3, on 2026-03-12.
   GBP 6,000.00 hammer + 1,500.00 premium = GBP 7,500.00

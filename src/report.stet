@@ -1,6 +1,7 @@
 // Words an appraisal so that a reader can check every figure by hand.
 import printf
 import ./appraisal { Appraisal, Treatment }
+import ./cautions
 import ./estimate { Estimate }
 import ./lots { Lot }
 import ./money { Amount, Currency }
@@ -9,6 +10,10 @@ import ./rates { Quote }
 
 pub fn write(records: [Lot], outcome: Appraisal, footing: Footing) -> Text {
   var lines = summary(outcome, footing.currency)
+  concerns = cautions.list(records, outcome)
+  if not concerns.is_empty() { lines.append(["", "Cautions"]) }
+  for concern in concerns { lines.push("  - {concern}") }
+
   for i, lot in records {
     lines.push("")
     lines.push(heading(lot))

@@ -1,0 +1,91 @@
+// What the appraiser should look at before relying on a range. None of it changes the range.
+import text_search
+import unicode
+import ./appraisal { Appraisal }
+import ./lots { Lot }
+import ./pieces
+
+pub fn list(records: [Lot], outcome: Appraisal) -> List<Text> {
+  about_range(outcome)
+    + about_unpriced(records, outcome)
+    + about_suspected_resales(records)
+    + about_references(records)
+}
+
+fn about_range(outcome: Appraisal) -> List<Text> {
+  range = outcome.range else return []
+  var found = List<Text>()
+  if range.is_from_few_prices() {
+    found.push("Fewer than five sales were counted, so the range is only a rough guide.")
+  }
+
+  if range.is_scattered() {
+    found.push("The prices are scattered: the top of the range is more than twice the bottom.")
+  }
+
+  found
+}
+
+fn about_unpriced(records: [Lot], outcome: Appraisal) -> List<Text> {
+  var ids = List<Text>()
+  for i, lot in records {
+    if outcome.treatments[i] is :unpriced(_) { ids.push(lot.id.text) }
+  }
+
+  if ids.is_empty() {
+    []
+  } else {
+    ["Left out for want of a price, premium or rate: {ids.join(", ")}."]
+  }
+}
+
+// Two pieces can share a description, so a match is only pointed out, and never merged.
+fn about_suspected_resales(records: [Lot]) -> List<Text> {
+  latest = pieces.latest_sales(records)
+
+  // For each wording, the first record of each piece that has it.
+  var alike = Map<List<Text>, Map<Size, Text>>()
+  for i, lot in records {
+    piece = latest[i] else continue
+    words = wording(lot.description)
+    if words.is_empty() { continue }
+    _ = alike.get_or_insert(words, Map()).get_or_insert(piece, lot.id.text)
+  }
+
+  alike.values().filter(ids => ids.size > 1).map(ids => {
+    "Possible resale: {ids.values().join(", ")} are described alike, but no reference links them, "
+      + "so they're treated as different pieces."
+  })
+}
+
+// A description's words, without regard to case, accents, punctuation or order.
+fn wording(description: Str) -> List<Text> {
+  var spaced = ""
+  for c in text_search.fold(description).chars {
+    spaced.push_char(if unicode.is_punctuation_or_symbol(c) { ' ' } else { c })
+  }
+
+  spaced.words().map(word => Text(word)).sorted()
+}
+
+fn about_references(records: [Lot]) -> List<Text> {
+  positions = pieces.positions(records)
+  var found = List<Text>()
+  for lot in records {
+    for id in lot.earlier {
+      at = positions.get(id.key) else {
+        found.push(
+          "{lot.id.text} refers to {id.text}, which isn't in the file. Check its spelling."
+        )
+        continue
+      }
+
+      if id.key == lot.id.key { found.push("{lot.id.text} refers to itself.") }
+      if lot.sale() is some(sale) and records[at].sale() is some(other) and other.date > sale.date {
+        found.push("{lot.id.text} calls {id.text} earlier, but it's dated later. The dates decide.")
+      }
+    }
+  }
+
+  found
+}
