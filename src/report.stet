@@ -30,12 +30,13 @@ fn cash(amount: Amount, currency: Currency) -> Text { "{currency} {money.show(am
 
 fn summary(outcome: Appraisal, currency: Currency) -> List<Text> {
   totals = outcome.treatments.filter_map(each => each.counted_total())
-  tally = "Counted:     {totals.size} of {outcome.treatments.size.with_noun("record", "records")}"
+  all_records = outcome.treatments.size.with_noun("record", "records")
+  tally = "Counted:     {totals.size.with_commas()} of {all_records}"
   range = outcome.range else return ["Value range: none, since no sale could be counted", tally]
   method = match range.set_aside {
     0 => "from the lowest price to the highest"
     1 => "the middle prices, passing over the lowest and the highest"
-    count => "the middle prices, passing over the {count} lowest and the {count} highest"
+    count => "the middle prices, passing over {count.with_commas()} at each end"
   }
 
   [
