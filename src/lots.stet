@@ -35,8 +35,8 @@ pub fn read(text: Str) -> List<Lot> {
   var lots = List<Lot>(), lines_by_id = Map<Text, Int>()
   for row in sheet.rows(text, columns) {
     id = Id(row.name("id"))
-    if id.text.has(';') {
-      fail row.unexpected("id", "free of semicolons, which separate ids")
+    if id.text.has(';') or id.text.has(',') {
+      fail row.unexpected("id", "free of commas and semicolons")
     }
 
     first_line = lines_by_id.get_or_insert(id.key, row.line)
@@ -55,6 +55,11 @@ pub fn read(text: Str) -> List<Lot> {
 const placeholders: [Str] = ["-", "--", "–", "—", "?", "n/a", "na", "no", "none", "unknown", "yes"]
 
 fn read_earlier(row: Row) -> List<Id> {
+  // Taken as one id, "A1, A2" would link to neither record, and the piece would count three times.
+  if row.text("earlier").has(',') {
+    fail row.unexpected("earlier", "ids separated by semicolons")
+  }
+
   names = row.text("earlier").split(';').filter(name => not name.is_blank())
   ids = names.map(name => Id(name.trim()))
   if ids.any(id => placeholders.has(id.key)) { fail row.unexpected("earlier", "ids, or blank") }

@@ -47,3 +47,9 @@ test "a placeholder isn't taken for a reference" {
   expect mistake_in("A1,,,unsold,,,,,N/A") == `2: earlier is "N/A", but should be ids, or blank`
   expect mistake_in("A;1,,,unsold,,,,,").starts_with(`2: id is "A;1"`)
 }
+
+test "references separated by commas aren't taken for one id" {
+  expect mistake_in(`A3,,,unsold,,,,,"A1, A2"`)
+    == `2: earlier is "A1, A2", but should be ids separated by semicolons`
+  expect mistake_in(`"A,1",,,unsold,,,,,`).starts_with(`2: id is "A,1"`)
+}
