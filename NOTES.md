@@ -16,3 +16,22 @@
    premium is ever guessed.
 5. The range never goes beyond what buyers really paid for the pieces that count.
 6. Every record is in the report, with what was done with it and why.
+
+## Other rules
+- The first mistake in a file stops the run, with its line, and no range is printed.
+- Ids, houses, statuses and headings match in any case. Two records can't share an id.
+- `passed` and `bought in` mean `unsold`. An unsold lot is treated as a withdrawn one is.
+- Cells may be separated by semicolons or tabs, but a decimal mark is always a point.
+- Amounts have at most two decimal places, in every currency. Percentages have four, and rates 12.
+- The premium is worked out in the sale's currency and rounded to the cent, and then the total is
+  converted and rounded again. A half rounds up.
+- Rates aren't combined through a third currency. If a day has a rate in each direction, the one
+  from the sale's currency is used. Two different rates for one day and direction are a mistake.
+- A sale's price of 0 is a mistake, since databases use it for a price that they don't know.
+- A premium below 1% needs a `%`, since 0.25 may be a spreadsheet's way of saving 25%.
+- A placeholder in `earlier`, such as `n/a` or `-`, is a mistake, since as an id it would join
+  unrelated records.
+- Dates decide which sale is latest, even against a reference. Within one day, a sale that no other
+  sale's references lead to comes later, and after that the id that sorts last.
+- A reference to a missing id, to the record itself or to a later sale gets a caution.
+- Sale dates aren't compared with today's, so the same files always give the same report.
