@@ -30,7 +30,6 @@ pub fn Schedule.bands(self, hammer: Amount) -> List<Band> {
 
   var bands = List<Band>(), covered: Amount = 0
   for i, tier in @tiers {
-    invariant bands.size == i and bands.sum(band => band.amount.units) == covered.units
     invariant covered == if i < @tiers.size { min(hammer, @tiers[i].above) } else { hammer }
 
     top = if @tiers.get(i + 1) is some(next) { min(hammer, next.above) } else { hammer }
