@@ -23,6 +23,13 @@ pub fn appraise(records: [Lot], footing: Footing) -> Appraisal {
   claim result.treatments.size == records.size
   claim result.range == estimate.of(result.treatments.filter_map(each => each.counted_total()))
 
+  // Any counted sale gives a range, and its ends are the totals of counted sales.
+  claim (result.range is not none) == result.treatments.any(each => each is :counted(_))
+  claim if result.range is some(range) {
+    result.treatments.any(each => each is :counted(working) and working.total == range.low)
+      and result.treatments.any(each => each is :counted(working) and working.total == range.high)
+  }
+
   // Only sales count, and each at its restated price.
   claim every i, lot in records {
     if result.treatments[i] is :counted(working) {
