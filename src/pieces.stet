@@ -1,5 +1,5 @@
 // Works out which records are of the same piece, and which of them is its latest sale.
-import graph { Graph, UnionFind }
+import graph { UnionFind }
 import ./lots { Lot }
 
 // The keys of every id by which a record knows its piece.
@@ -121,22 +121,41 @@ pub fn latest_sales(records: [Lot]) -> List<Size?> {
 }
 
 // Returns the position of each record, by the key of its id.
-pub fn positions(records: [Lot]) -> Map<Text, Int> {
-  var found = Map<Text, Int>()
+pub fn positions(records: [Lot]) -> Map<Text, Size> {
+  var found = Map<Text, Size>()
   for i, lot in records { found[lot.id.key] = i }
   found
 }
 
-// Returns a flag for each record, which is set if some sale's chain of references leads to it.
+// The sales whose references lead to a record. Every sale counts as leading to itself.
+type Sources = no_sale | one_sale(Size) | several_sales
+
+fn Sources.merged(self, other: Sources) -> Sources {
+  if self is :no_sale { return other }
+  if other is :no_sale or other == self { self } else { :several_sales }
+}
+
+// Returns a flag for each record. A sale's is set if another sale's references lead to it. Its own
+// don't count, though they may come back to it through a withdrawn lot.
 fn named_as_earlier(records: [Lot]) -> List<Bool> {
   by_key = positions(records)
-  var references = List<List<Int>>(), starts = List<Int>()
-  for lot in records {
-    others = lot.earlier.filter(id => id.key != lot.id.key).filter_map(id => by_key.get(id.key))
-    if lot.outcome is :sold(_) { starts.extend(others) }
-    references.push(others)
+  var sources = List<Sources>(), pending = List<Size>()
+  for i, lot in records {
+    sources.push(if lot.outcome is :sold(_) { :one_sale(i) } else { :no_sale })
+    pending.push(i)
   }
 
-  // allow(slow-guard): it checks the starts once, in less time than the search takes.
-  Graph.of_lists(references).reached(starts)
+  // A record's sources change at most twice, so this takes linear time.
+  while pending.pop() is some(at) {
+    for id in records[at].earlier {
+      next = by_key.get(id.key) else continue
+      merged = sources[next].merged(sources[at])
+      if merged != sources[next] {
+        sources[next] = merged
+        pending.push(next)
+      }
+    }
+  }
+
+  sources.map(found => found is :several_sales)
 }

@@ -52,3 +52,13 @@ test "within one day the references decide, and then the ids" {
   expect latest([sold("a", 1, "b"), sold("b", 1), withdrawn("w", "a")]) == "a"
   expect latest([sold("a", 1, "gone"), sold("b", 1, "gone")]) == "b"
 }
+
+test "a sale's own references don't make it earlier, even by way of a withdrawn lot" {
+  expect latest([sold("a", 1, "a b"), sold("b", 1)]) == "a"
+  expect latest([sold("a", 1, "b w"), sold("b", 1), withdrawn("w", "a")]) == "a"
+  expect latest([sold("a", 1, "gone"), sold("b", 1, "gone w"), withdrawn("w", "b")]) == "b"
+}
+
+test "within one day, the ids decide between sales that lead to each other" {
+  expect latest([sold("a", 1, "w"), sold("b", 1, "w"), withdrawn("w", "a b")]) == "b"
+}

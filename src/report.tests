@@ -92,15 +92,19 @@ fn spread(entries: [Entry], starts: [Int], both_ways: Bool) -> Set<Int> {
   found
 }
 
+// NOTES.md: "Within one day, a sale that no other sale's references lead to comes later, and after
+// that the id that sorts last."
 fn model_latest(entries: [Entry], at: Int) -> Int {
   sales = spread(entries, [at], true).keys().filter(k => k < entries.size and entries[k].is_sold())
-  named = sales.flat_map(k => entries[k].targets().filter(target => target != k))
-  earlier = spread(entries, named, false)
-  sales.max_by(k => (entries[k].day, not earlier.has(k), k)) else panic("it's a sale itself")
+  latest = sales.max_by(k => {
+    is_led_to = sales.any(other => other != k and spread(entries, [other], false).has(k))
+    (entries[k].day, not is_led_to, id(k))
+  })
+
+  latest else panic("it's a sale itself")
 }
 
-test "each record's treatment, and the range, match the model" (generated: List<Entry>) {
-  entries = generated.first_items(12)
+fn expect_as_modeled(entries: [Entry]) {
   [summary, ..] = report_on(entries).split_text("\n\n").list() else panic("it isn't empty")
   blocks = report_on(entries).split_text("\n\nr").map(block => Text(block))
   expect blocks.size == entries.size + 1
@@ -133,6 +137,28 @@ test "each record's treatment, and the range, match the model" (generated: List<
     [] => "Value range: none"
     else => "Value range: USD {dollars(middle[0]).with_commas()} to {dollars(middle[middle.size - 1]).with_commas()},"
   })
+}
+
+test "each record's treatment, and the range, match the model" (generated: List<Entry>) {
+  expect_as_modeled(generated.first_items(12))
+}
+
+// Generated records seldom tie, and their references seldom run in a circle.
+test "three records on one day match the model, however they refer to each other" {
+  var entries = List<Entry>()
+  for at in 0..3 {
+    entries.push(Entry {
+      day: 2,
+      status: each(Status.sold, :withdrawn),
+      cents: u16(100 + at),
+      is_in_pounds: false,
+      is_hammer: false,
+      earlier: if each(false, true) { (at + 1) % 3 } else { none },
+      also_earlier: if each(false, true) { (at + 2) % 3 } else { none },
+    })
+  }
+
+  expect_as_modeled(entries)
 }
 
 test "nothing that a withdrawn lot lists changes the range" (generated: List<Entry>, other: Entry) {
