@@ -39,6 +39,7 @@ test "a mistake names its line and cell" {
   expect mistake_in("A1,2026-02-30,Ashby,sold,5,GBP,total,,")
     == `2: date is "2026-02-30", but should be a date such as 2026-03-31`
   expect mistake_in("A1,2026-03-05,Ashby,sold,0,GBP,total,,").starts_with(`2: price is "0"`)
+  expect mistake_in("A1,2026-03-05,Ashby,sold,5k,GBP,total,,").starts_with(`2: price is "5k"`)
   expect mistake_in("A1,2026-03-05,Ashby,sold,5,£,total,,").starts_with(`2: currency is "£"`)
   expect mistake_in("A1,2026-03-05,Ashby,sold,5,GBP,,,").starts_with("2: basis is blank")
 }

@@ -42,6 +42,13 @@ test "with nothing to count, it still explains each record, and exits with 1" wi
   })
 }
 
+test "a total too large to work out is left out, with that reason" with scenarios {
+  with_tool(() => {
+    write_sales("a,2026-03-02,A,sold,90000000000000000,GBP,total,,")
+    expect run_command(all_files).stdout.contains("Left out: its total is too large to work out.")
+  })
+}
+
 test "an old rate is used only when it's allowed" with scenarios {
   with_tool(() => {
     write_sales("a,2026-04-03,A,sold,100,GBP,total,,")

@@ -37,5 +37,10 @@ expect_text out 'Value range: none'
 expect_exit 2 "$PROGRAM" missing --currency USD
 expect_text err 'no such file or folder'
 
+if [ -w /dev/full ]; then
+  expect_exit 3 sh -c '"$0" sales.csv --currency USD > /dev/full' "$PROGRAM"
+  expect_text err 'the report is incomplete'
+fi
+
 expect_exit 0 "$PROGRAM" --help
 expect_text out usage
