@@ -1,5 +1,6 @@
 // Compares the way from CSV to report with a slow, plain model.
-import ./model { Entry, Status }
+import random
+import ./model { Entry, Status, Target }
 import ./premiums
 import ./rates
 import ./samples
@@ -71,7 +72,7 @@ test "a range from many pieces matches the model" (generated: List<Entry>, price
 }
 
 // Generated records seldom tie, and their references seldom run in a circle.
-test "three records on one day match the model, however they refer to each other" {
+fn each_trio() -> List<Entry> {
   var entries = List<Entry>()
   for at in 0..3 {
     entries.push(Entry {
@@ -82,7 +83,19 @@ test "three records on one day match the model, however they refer to each other
     })
   }
 
-  expect_as_modeled(entries)
+  entries
+}
+
+test "three records on one day match the model, however they refer to each other" {
+  expect_as_modeled(each_trio())
+}
+
+// What a report says of the range and of the sales, in an order that doesn't depend on the rows'.
+fn findings(lines: [Text]) -> List<Text> {
+  paragraphs = report_on(lines)
+  (before_record_count, _) = paragraphs[0].cut_text(" of ")
+  sales = paragraphs[1..].filter(paragraph => paragraph.lines()[0].contains("2026"))
+  [Text(before_record_count)] + sales.sorted()
 }
 
 test "nothing that a withdrawn lot lists changes the range" (generated: List<Entry>, other: Entry) {
@@ -93,4 +106,57 @@ test "nothing that a withdrawn lot lists changes the range" (generated: List<Ent
   })
 
   expect report_on(lines_for(changed))[0] == report_on(lines_for(entries))[0]
+  expect findings(lines_for(changed)) == findings(lines_for(entries))
+}
+
+test "adding a withdrawn lot changes nothing" (generated: List<Entry>, lot: Entry, row: Target) {
+  entries = generated.first_items(12)
+  var lines = lines_for(entries)
+
+  // It may be a new offer of any one record's piece, or what the missing id 13 stood for.
+  offer = line_for(20, Entry { ..lot, status: :withdrawn, also_earlier: none })
+  missing = line_for(13, Entry { ..lot, status: :withdrawn, earlier: none, also_earlier: none })
+  lines.insert(min(row, lines.size), offer)
+  lines.insert(0, missing)
+  expect findings(lines) == findings(lines_for(entries))
+}
+
+// For each sale, the sales that it's connected to, and those that its references lead to.
+fn chains_between_sales(entries: [Entry]) -> List<List<Int>> {
+  var found = List<List<Int>>()
+  for at, entry in entries {
+    if not entry.is_sold() { continue }
+    for both_ways in [true, false] {
+      reached = model.spread(entries, at, both_ways).keys()
+      found.push(reached.filter(k => k < entries.size and entries[k].is_sold()).sorted())
+    }
+  }
+
+  found
+}
+
+fn expect_only_chains_matter(entries: [Entry]) {
+  before = findings(lines_for(entries))
+  for at, entry in entries {
+    if entry.is_sold() { continue }
+    var cut = copy entries, lines = lines_for(entries)
+    cut[at] = Entry { ..entry, earlier: none, also_earlier: none }
+    _ = lines.remove(at)
+    if chains_between_sales(cut) == chains_between_sales(entries) {
+      expect findings(lines) == before
+    }
+  }
+}
+
+test "removing a withdrawn lot changes nothing, unless it breaks a chain" (generated: List<Entry>) {
+  expect_only_chains_matter(generated.first_items(12))
+}
+
+test "nor does removing one of three records on one day" { expect_only_chains_matter(each_trio()) }
+
+test "the order of the rows changes nothing" (generated: List<Entry>, seed: u64) {
+  lines = lines_for(generated.first_items(12))
+  var shuffled = copy lines, rng = random.new(seed)
+  rng.shuffle(edit shuffled)
+  expect findings(shuffled) == findings(lines)
 }
