@@ -15,6 +15,28 @@ pub fn of(prices: [Amount]) -> Estimate? {
   claim if result is some(range) { prices.has(range.low) and prices.has(range.high) }
   claim if result is some(range) { range.low <= range.median <= range.high }
 
+  // One price is passed over at each end from 5 prices on, two from 9, and so on.
+  claim if result is some(range) {
+    4 * range.set_aside < prices.size <= 4 * range.set_aside + 4
+      and range.low == prices.sorted()[range.set_aside]
+      and range.high == prices.sorted()[prices.size - 1 - range.set_aside]
+  }
+
+  // The median is the middle price, or halfway between the middle two, with half a cent going up.
+  claim if result is some(range) { range.median.units == median_units(prices.sorted()) }
+
+  // Whatever the method, fewer than a quarter of the prices are left out on either side.
+  claim if result is some(range) {
+    4 * prices.count(price => price < range.low) < prices.size
+      and 4 * prices.count(price => price > range.high) < prices.size
+  }
+
+  // Nor can freak results stretch it: at least a quarter are at or beyond each end.
+  claim if result is some(range) {
+    4 * prices.count(price => price <= range.low) >= prices.size
+      and 4 * prices.count(price => price >= range.high) >= prices.size
+  }
+
   if prices.is_empty() { return none }
   sorted = prices.sorted()
   last = sorted.size - 1
@@ -27,6 +49,13 @@ pub fn of(prices: [Amount]) -> Estimate? {
     high: sorted[last - set_aside],
     set_aside,
   }
+}
+
+spec fn median_units(sorted: [Amount]) -> Int {
+  half = sorted.size / 2
+  if sorted.size == 0 { return 0 }
+  if sorted.size % 2 == 1 { return sorted[half].units }
+  (sorted[half - 1].units + sorted[half].units + 1) / 2
 }
 
 pub fn Estimate.is_from_few_prices(self) -> Bool { @set_aside == 0 }
