@@ -39,3 +39,30 @@ test "a rate that can't be right is refused" {
   cells = each("GBP,USD,0", "GBP,USD,-1", "GBP,USD,", `GBP,USD,"1,275"`, "GBP,GBP,2")
   expect read_lines("2026-01-01,{cells}") fails Mistake { line: 2, .. }
 }
+
+type Code = gbp | usd | eur
+type Day = Int where 1 <= it <= 4
+data Line { day: Day, from: Code, to: Code }
+
+test "each rate that's read is found on its own day, and no other" (generated: List<Line>) {
+  lines = Set.of(generated.filter(line => line.from != line.to)).keys()
+  rates = read_lines(
+    List
+      .filled_by(lines.size, at => {
+        line = lines[at]
+        "2026-01-0{line.day},{line.from.name},{line.to.name},{at + 1}\n"
+      })
+      .join("")
+  )
+
+  wanted = Line { day: each(1..=4), from: :gbp, to: each(Code.usd, :eur) }
+  date = Date.of(2026, 1, wanted.day) else panic("that's a date")
+  found = rates.latest("GBP", wanted.to.name.upper_ascii(), date)
+  at = lines.find(wanted) else lines.find(Line { ..wanted, from: wanted.to, to: :gbp })
+  if at is some(k) {
+    expect found is some(quote) and quote.date == date and quote.rate == Ratio(k + 1)
+    expect found?.base.lower_ascii() == lines[k].from.name
+  } else {
+    expect found?.date != date
+  }
+}
