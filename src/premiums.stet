@@ -14,14 +14,54 @@ pub type Premiums { terms: Map<Saleroom, List<Terms>> }
 data Saleroom { house_key: Text, currency: Currency }
 
 fn saleroom(house: Str, currency: Currency) -> Saleroom {
+  Saleroom { house_key: house_key(house), currency }
+}
+
+// Two spellings are of one house if they have the same key.
+fn house_key(house: Str) -> Text {
   // Catalogs and word processors disagree about the apostrophe in a name.
-  Saleroom { house_key: unicode.name_key(house).replace("’", "'"), currency }
+  unicode.name_key(house).replace("’", "'")
 }
 
 pub fn Premiums.new() -> Premiums { Premiums { terms: Map() } }
 
+// True if the terms are this house's, are for this currency, and had begun by the date.
+pub spec fn Premiums.offers(
+  self,
+  terms: Terms,
+  house: Str,
+  currency: Currency,
+  date: Date,
+) -> Bool {
+  @terms.get(Saleroom { house_key: house_key(house), currency }) is some(history)
+    and history.has(terms)
+    and if terms.since is some(since) { since <= date }
+}
+
+// True if the schedule is that of terms on offer, which no others had replaced by the date.
+pub spec fn Premiums.is_in_effect(
+  self,
+  schedule: Schedule,
+  house: Str,
+  currency: Currency,
+  date: Date,
+) -> Bool {
+  any terms: Terms {
+    @offers(terms, house, currency, date) and terms.schedule == schedule and every other: Terms {
+      if @offers(other, house, currency, date) and other.since is some(other_since) {
+        terms.since is some(since) and other_since <= since
+      }
+    }
+  }
+}
+
 // Returns the schedule that was in effect on the date.
 pub fn Premiums.find(self, house: Str, currency: Currency, date: Date) -> Schedule? {
+  claim match result {
+    some(schedule) => @is_in_effect(schedule, house, currency, date)
+    none => every terms: Terms { not @offers(terms, house, currency, date) }
+  }
+
   history = try @terms.get(saleroom(house, currency))
   in_effect = history.filter(terms => terms.first_day() <= date.day_number())
   in_effect.max_by(terms => terms.first_day())?.schedule

@@ -39,3 +39,35 @@ test "a fraction isn't taken for a percentage" {
   expect read_lines("A,GBP,,0,0.25") fails Mistake { line: 2, .. }
   expect read_lines("A,GBP,,0,0.25%").on_1000("A", "GBP", "2026-01-01") == 2.50
 }
+
+type House = ashby | corwin
+type Code = gbp | usd
+type Day = Int where 0 <= it <= 4  // 0 stands for a blank date.
+data Heading { house: House, code: Code, since: Day }
+
+test "every tier that's read goes to its own house, currency and date" (generated: List<Heading>) {
+  headings = Set.of(generated).keys()
+
+  // Each heading's tiers are apart from each other in the file, and the upper one comes first.
+  var lines = ""
+  for above in [600, 0] {
+    for at, heading in headings {
+      since = if heading.since == 0 { "" } else { "2026-01-0{heading.since}" }
+      percent = if above == 0 { at + 1 } else { 2 * at + 2 }
+      lines.add("{heading.house.name},{heading.code.name},{since},{above},{percent}\n")
+    }
+  }
+
+  premiums = read_lines(lines)
+  house = each(House.all)
+  code = each(Code.all)
+  var expected: Amount? = none
+  for since in 0..=4 {
+    if headings.find(Heading { house, code, since }) is some(at) {
+      expected = money.Money(14 * (at + 1))
+    }
+
+    date = if since == 0 { "1900-01-01" } else { "2026-01-0{since}" }
+    expect premiums.on_1000(house.name, code.name.upper_ascii(), date) == expected
+  }
+}
