@@ -37,6 +37,17 @@ pub fn appraise(records: [Lot], footing: Footing) -> Appraisal {
     }
   }
 
+  // Every other record is left out for a reason that's true of it.
+  claim every i, lot in records {
+    match result.treatments[i] {
+      :counted(_) => true
+      :unpriced(gap) => lot.outcome is :sold(sale) and pricing.has_gap(sale, footing, gap)
+      :resold(_, priced) => lot.outcome is :sold(sale) and pricing.is_right(sale, footing, priced)
+      :withdrawn(listed) => lot.outcome == :withdrawn(listed)
+      :unsold(listed) => lot.outcome == :unsold(listed)
+    }
+  }
+
   // Only a sale that counts or can't be priced ever replaces another, so a withdrawn lot doesn't.
   claim every treatment in result.treatments {
     if treatment is :resold(k, _) {

@@ -2,9 +2,9 @@
 import time { Date }
 import ./lots { Price, Sale }
 import ./money { Amount, Currency, Money }
-import ./premiums { Premiums }
+import ./premiums { Premiums, Terms }
 import ./rates { Quote, Rates }
-import ./schedule { Band }
+import ./schedule { Band, Schedule }
 
 // What every price is restated by.
 pub data Footing { currency: Currency, premiums: Premiums, rates: Rates, max_rate_age: Size }
@@ -32,7 +32,7 @@ pub type Gap =
 pub type Pricing = priced(Working) | unpriced(Gap)
 
 pub fn restate(sale: Sale, footing: Footing) -> Pricing {
-  claim if result is :priced(working) { is_restated(sale, footing, working) }
+  claim is_right(sale, footing, result)
 
   // A total in the right currency needs nothing else, and is taken as it is.
   claim if sale.price is some(price)
@@ -76,28 +76,91 @@ fn usable_quote(currency: Currency, date: Date, footing: Footing) -> Quote {
   quote
 }
 
+// A sale is either restated, or left out for a reason that's true. So if it has a price, a premium
+// and a rate that can be used, and its total can be held, it's priced.
+pub spec fn is_right(sale: Sale, footing: Footing, pricing: Pricing) -> Bool {
+  match pricing {
+    :priced(working) => is_restated(sale, footing, working)
+    :unpriced(gap) => has_gap(sale, footing, gap)
+  }
+}
+
 pub spec fn is_restated(sale: Sale, footing: Footing, working: Working) -> Bool {
   sale.price == working.recorded
     and has_premium_once(sale, footing.premiums, working)
     and is_converted(sale, footing, working)
 }
 
+// The premium that's shown is the one that was added.
 spec fn has_premium_once(sale: Sale, premiums: Premiums, working: Working) -> Bool {
   price = working.recorded
   match price.basis {
-    :total => working.paid == price.amount
-    :hammer => premiums.find(sale.house, price.currency, sale.date) is some(terms)
-      and working.paid.units == price.amount.units + terms.premium(price.amount).units
+    :total => working.premium is none and working.paid == price.amount
+    :hammer => working.premium is some(premium)
+      and is_due(premium, sale, price, premiums)
+      and working.paid.units == price.amount.units + premium.amount.units
     :unknown => false
   }
 }
 
+// The bands are the bid's, by the house's tiers of the time, and they come to the premium.
+spec fn is_due(premium: Premium, sale: Sale, price: Price, premiums: Premiums) -> Bool {
+  premium.amount.units == schedule.charged_units(premium.bands) and any terms: Schedule {
+    premiums.is_in_effect(terms, sale.house, price.currency, sale.date)
+      and terms.splits(price.amount, premium.bands)
+  }
+}
+
+// The rate that's shown is the one that was used.
 spec fn is_converted(sale: Sale, footing: Footing, working: Working) -> Bool {
   currency = working.recorded.currency
-  if currency == footing.currency { return working.total == working.paid }
+  if currency == footing.currency {
+    return working.quote is none and working.total == working.paid
+  }
+
   working.quote is some(quote)
-    and quote.is_between(currency, footing.currency)
-    and quote.date <= sale.date
+    and footing.rates.is_newest(quote, currency, footing.currency, sale.date)
     and time.days_between(quote.date, sale.date) <= footing.max_rate_age
-    and quote.convert(working.paid, currency) == working.total
+    and working.total.units == quote.converted_units(working.paid.units, currency)
+}
+
+pub spec fn has_gap(sale: Sale, footing: Footing, gap: Gap) -> Bool {
+  price = sale.price else return gap is :no_price
+  is_foreign = price.currency != footing.currency
+  match gap {
+    :no_price => false
+    :unknown_basis => price.basis is :unknown
+    :no_premium(currency) => price.basis is :hammer
+      and currency == price.currency
+      and every terms: Terms {
+        not footing.premiums.offers(terms, sale.house, currency, sale.date)
+      }
+    :no_rate(currency) => is_foreign and currency == price.currency and every quote: Quote {
+      not footing.rates.offers(quote, currency, footing.currency, sale.date)
+    }
+    :stale_rate(quote) => is_foreign
+      and footing.rates.is_newest(quote, price.currency, footing.currency, sale.date)
+      and time.days_between(quote.date, sale.date) > footing.max_rate_age
+    :too_large => match price.basis {
+      :total => is_too_large(price.amount.units, price.currency, sale.date, footing)
+      :hammer => any premium: Premium {
+        is_due(premium, sale, price, footing.premiums)
+          and is_too_large(
+            price.amount.units + premium.amount.units,
+            price.currency,
+            sale.date,
+            footing,
+          )
+      }
+      :unknown => false
+    }
+  }
+}
+
+spec fn is_too_large(units: Int, currency: Currency, date: Date, footing: Footing) -> Bool {
+  units > Int.max_value()
+    or (currency != footing.currency and any quote: Quote {
+      footing.rates.is_newest(quote, currency, footing.currency, date)
+        and quote.converted_units(units, currency) > Int.max_value()
+    })
 }

@@ -20,13 +20,7 @@ pub data Band { amount: Amount, percent: Percent }
 
 // Returns a band for each tier, which is empty if the bid doesn't reach that tier.
 pub fn Schedule.bands(self, hammer: Amount) -> List<Band> {
-  claim result.size == @tiers.size
-  claim every i, band in result {
-    band.percent == @tiers[i].percent and band.amount.units == units_in_tier(@tiers, i, hammer)
-  }
-
-  // No part of the bid is charged in two tiers, and none is missed.
-  claim result.sum(band => band.amount.units) == hammer.units
+  claim @splits(hammer, result)
 
   var bands = List<Band>(), covered: Amount = 0
   for i, tier in @tiers {
@@ -40,16 +34,28 @@ pub fn Schedule.bands(self, hammer: Amount) -> List<Band> {
   bands
 }
 
+pub spec fn Schedule.splits(self, hammer: Amount, bands: [Band]) -> Bool {
+  bands.size == @tiers.size
+    and (every i, band in bands {
+      band.percent == @tiers[i].percent and band.amount.units == units_in_tier(@tiers, i, hammer)
+    })
+    // No part of the bid is charged in two tiers, and none is missed.
+    and bands.sum(band => band.amount.units) == hammer.units
+}
+
 spec fn units_in_tier(tiers: [Tier], i: Int, hammer: Amount) -> Int {
   tier = tiers.get(i) else return 0
   beyond = if tiers.get(i + 1) is some(next) { max(hammer.units - next.above.units, 0) } else { 0 }
   max(hammer.units - tier.above.units, 0) - beyond
 }
 
+pub spec fn charged_units(bands: [Band]) -> Int {
+  (bands.sum(band => band.amount.units * band.percent.units) + 500_000) / 1_000_000
+}
+
 // Adds up the bands exactly, and rounds once to the nearest cent, with a half going up.
 pub fn Schedule.premium(self, hammer: Amount) -> Amount {
-  claim result.units
-    == (@bands(hammer).sum(band => band.amount.units * band.percent.units) + 500_000) / 1_000_000
+  claim result.units == charged_units(@bands(hammer))
 
   var exact: i128 = 0
   for band in @bands(hammer) { exact += i128(band.amount.units) * band.percent.units }
