@@ -1,8 +1,9 @@
 // Decides how each record is treated, and draws the range from those that count.
+import ./chains { are_one_piece }
 import ./estimate { Estimate }
 import ./lots { Lot }
 import ./money { Amount }
-import ./pieces { are_linked }
+import ./pieces
 import ./pricing { Footing, Gap, Pricing, Working, is_restated }
 
 pub type Treatment =
@@ -48,10 +49,25 @@ pub fn appraise(records: [Lot], footing: Footing) -> Appraisal {
     }
   }
 
-  // Only a sale that counts or can't be priced ever replaces another, so a withdrawn lot doesn't.
-  claim every treatment in result.treatments {
-    if treatment is :resold(k, _) {
-      k < records.size and result.treatments[k] is :counted(_) | :unpriced(_)
+  // A sale is only replaced by another sale of its own piece, which counts or can't be priced. So a
+  // withdrawn lot replaces none, and nor does a record that no chain of references connects to it.
+  claim every i, lot in records {
+    if result.treatments[i] is :resold(k, _) {
+      k < records.size
+        and result.treatments[k] is :counted(_) | :unpriced(_)
+        and are_one_piece(records, lot, records[k])
+    }
+  }
+
+  // If a record counts, no other record of its piece counts, or sold after it.
+  claim every i, a in records {
+    every j, b in records {
+      if result.treatments[i] is :counted(_) and are_one_piece(records, a, b) and j != i {
+        result.treatments[j] is not :counted(_)
+          and if a.outcome is :sold(counted) and b.outcome is :sold(other) {
+            other.date <= counted.date
+          }
+      }
     }
   }
 
@@ -83,44 +99,4 @@ fn treat(lot: Lot, position: Size, latest_sale: Size?, footing: Footing) -> Trea
       }
     }
   }
-}
-
-// True if `chain` lists positions of records, each of which is linked to the one before it.
-pub spec fn is_chain(records: [Lot], chain: [Size]) -> Bool {
-  chain.size > 0
-    and (every at in chain { at < records.size })
-    and every n in 1..chain.size { are_linked(records[chain[n - 1]], records[chain[n]]) }
-}
-
-// If a record counts, no other record at the end of any chain from it counts, or sold after it.
-pub proof fn a_piece_counts_once_at_its_latest_sale(
-  records: [Lot],
-  footing: Footing,
-  chain: [Size],
-) {
-  require is_chain(records, chain)
-  require appraise(records, footing).treatments[chain[0]] is :counted(_)
-
-  spec first = chain[0]
-  spec last = chain[chain.size - 1]
-  claim if appraise(records, footing).treatments[last] is :counted(_) { last == first }
-  claim if records[first].outcome is :sold(counted) and records[last].outcome is :sold(other) {
-    other.date <= counted.date
-  }
-
-  chain_agrees(records, pieces.latest_sales(records), chain, chain.size - 1)
-}
-
-// What's the same for every two linked records is the same all along a chain.
-proof fn chain_agrees(records: [Lot], latest: [Size?], chain: [Size], n: Int) {
-  require is_chain(records, chain), 0 <= n < chain.size, latest.size == records.size
-  require every i, a in records {
-    every j, b in records {
-      if are_linked(a, b) { latest[i] == latest[j] }
-    }
-  }
-
-  claim latest[chain[n]] == latest[chain[0]]
-
-  if n > 0 { chain_agrees(records, latest, chain, n - 1) }
 }

@@ -1,73 +1,61 @@
 // Works out which records are of the same piece, and which of them is its latest sale.
+part proofs/pieces
+
 import graph { UnionFind }
+import ./chains { are_one_piece, has_chain }
 import ./lots { Lot }
 
 // The keys of every id by which a record knows its piece.
 fn names(lot: Lot) -> List<Text> {
   claim result.has(lot.id.key) and every id in lot.earlier { result.has(id.key) }
+  claim every key in result {
+    key == lot.id.key or any id in lot.earlier { id.key == key }
+  }
 
   var keys = lot.earlier.map(id => id.key)
   keys.push(lot.id.key)
   keys
 }
 
-// True if one record refers to the other, or both refer to the same id.
-pub spec fn are_linked(a: Lot, b: Lot) -> Bool {
-  (any id in a.earlier { id.key == b.id.key })
-    or (any id in b.earlier { id.key == a.id.key })
-    or any id in a.earlier {
-      any other in b.earlier { id.key == other.key }
-    }
-}
-
-// Returns a number for each record, which it shares with the other records of its piece.
+// Returns a number for each record, which it shares with the other records of its piece, and with
+// no others.
 pub fn identify(records: [Lot]) -> List<Size> {
   claim result.size == records.size
   claim every i, a in records {
-    every j, b in records {
-      if are_linked(a, b) { result[i] == result[j] }
-    }
+    every j, b in records { (result[i] == result[j]) == are_one_piece(records, a, b) }
   }
 
   var pieces = UnionFind.new(), first_to_name = Map<Text, Size>()
+  proof starts_apart(records, pieces)
   for i, lot in records {
-    invariant every j in 0..i { is_joined(pieces, first_to_name, j, names(records[j])) }
+    invariant every j in 0..i { is_all_joined(pieces, first_to_name, j, records[j]) }
+    invariant has_only_chains(records, pieces)
+    invariant has_only_names(records, first_to_name)
 
     keys = names(lot)
     for at, key in keys {
-      invariant every j in 0..i { is_joined(pieces, first_to_name, j, names(records[j])) }
-      invariant is_joined(pieces, first_to_name, i, keys[..at])
+      invariant every j in 0..i { is_all_joined(pieces, first_to_name, j, records[j]) }
+      invariant every done in keys[..at] { is_joined(pieces, first_to_name, i, done) }
+      invariant has_only_chains(records, pieces)
+      invariant has_only_names(records, first_to_name)
 
-      _ = pieces.union(i, first_to_name.get_or_insert(key, i))
+      spec before = pieces
+      proof name_has_chain(records, i, key)
+      first = first_to_name.get_or_insert(key, i)
+      _ = pieces.union(i, first)
+      proof union_has_only_chains(records, before, pieces, i, first, key)
     }
   }
 
   prove every i, a in records {
     every j, b in records {
-      if are_linked(a, b) { pieces.smallest_in_set(i) == pieces.smallest_in_set(j) }
+      if are_one_piece(records, a, b) { pieces.smallest_in_set(i) == pieces.smallest_in_set(j) }
     }
   } by {
-    prove if are_linked(a, b) {
-      any key in names(a) { names(b).has(key) }
-    }
-
-    prove is_joined(pieces, first_to_name, i, names(a))
-    prove is_joined(pieces, first_to_name, j, names(b))
+    chain_is_joined(records, pieces, first_to_name, i, j)
   }
 
   pieces.labels(records.size)
-}
-
-spec fn is_joined(
-  pieces: UnionFind,
-  first_to_name: Map<Text, Size>,
-  at: Int,
-  keys: [Text],
-) -> Bool {
-  every key in keys {
-    first_to_name.get(key) is some(first)
-      and pieces.smallest_in_set(first) == pieces.smallest_in_set(at)
-  }
 }
 
 // Returns the position of the latest sale of each record's piece, or none if the piece never sold.
@@ -75,8 +63,12 @@ pub fn latest_sales(records: [Lot]) -> List<Size?> {
   claim result.size == records.size
   claim every i, a in records {
     every j, b in records {
-      if are_linked(a, b) { result[i] == result[j] }
+      if are_one_piece(records, a, b) { result[i] == result[j] }
     }
+  }
+
+  claim every i, lot in records {
+    if result[i] is some(k) { k < records.size and are_one_piece(records, lot, records[k]) }
   }
 
   claim every i, lot in records {
