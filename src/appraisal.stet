@@ -1,7 +1,7 @@
 // Decides how each record is treated, and draws the range from those that count.
 import ./chains { are_one_piece }
 import ./estimate { Estimate }
-import ./lots { Lot }
+import ./lots { Lot, have_distinct_ids }
 import ./money { Amount }
 import ./pieces
 import ./pricing { Footing, Gap, Pricing, Working, is_restated }
@@ -68,6 +68,13 @@ pub fn appraise(records: [Lot], footing: Footing) -> Appraisal {
             other.date <= counted.date
           }
       }
+    }
+  }
+
+  // A sale counts, or else can't be priced, exactly when it's its piece's latest.
+  claim if have_distinct_ids(records) {
+    every i, lot in records {
+      (result.treatments[i] is :counted(_) | :unpriced(_)) == pieces.is_latest_sale(records, lot)
     }
   }
 

@@ -31,19 +31,29 @@ const columns: [Str] = [
   "id", "date", "house", "status", "price", "currency", "basis", "earlier", "description",
 ]
 
+pub spec fn have_distinct_ids(records: [Lot]) -> Bool {
+  every i, a in records {
+    every j, b in records { i == j or a.id.key != b.id.key }
+  }
+}
+
 pub fn read(text: Str) -> List<Lot> {
+  claim if succeeds { have_distinct_ids(result) }
+
   var lots = List<Lot>(), lines_by_id = Map<Text, Int>()
   for row in sheet.rows(text, columns) {
+    invariant have_distinct_ids(lots) and every lot in lots { lines_by_id.has(lot.id.key) }
+
     id = Id(row.name("id"))
     if id.text.has(';') or id.text.has(',') {
       fail row.unexpected("id", "free of commas and semicolons")
     }
 
-    first_line = lines_by_id.get_or_insert(id.key, row.line)
-    if first_line != row.line {
+    if lines_by_id.get(id.key) is some(first_line) {
       fail row.mistake("the id {id.text} is also on line {first_line}")
     }
 
+    lines_by_id[id.key] = row.line
     description = row.text("description")
     lots.push(Lot { id, earlier: read_earlier(row), description, outcome: read_outcome(row) })
   }

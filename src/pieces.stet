@@ -3,7 +3,7 @@ part proofs/pieces
 
 import graph { UnionFind }
 import ./chains { are_one_piece, has_chain }
-import ./lots { Lot }
+import ./lots { Id, Lot, have_distinct_ids }
 
 // The keys of every id by which a record knows its piece.
 fn names(lot: Lot) -> List<Text> {
@@ -58,6 +58,33 @@ pub fn identify(records: [Lot]) -> List<Size> {
   pieces.labels(records.size)
 }
 
+// True if the references of some other sale lead to this record.
+pub spec fn is_led_to(records: [Lot], lot: Lot) -> Bool {
+  any other in records {
+    other.outcome is :sold(_)
+      and other.id.key != lot.id.key
+      and has_chain(records, :one_way, other.id.key, lot.id.key)
+  }
+}
+
+// Dates decide. Within one day, a sale that no other sale's references lead to comes later, and
+// after that the id that sorts last.
+pub spec fn comes_later(records: [Lot], a: Lot, b: Lot) -> Bool {
+  :sold(sale) = a.outcome else return false
+  :sold(other) = b.outcome else return true
+  if sale.date != other.date { return sale.date > other.date }
+  if is_led_to(records, a) != is_led_to(records, b) { return is_led_to(records, b) }
+  a.id.key > b.id.key
+}
+
+pub spec fn is_latest_sale(records: [Lot], lot: Lot) -> Bool {
+  lot.outcome is :sold(_) and every other in records {
+    if other.id.key != lot.id.key and are_one_piece(records, lot, other) {
+      comes_later(records, lot, other)
+    }
+  }
+}
+
 // Returns the position of the latest sale of each record's piece, or none if the piece never sold.
 pub fn latest_sales(records: [Lot]) -> List<Size?> {
   claim result.size == records.size
@@ -81,6 +108,10 @@ pub fn latest_sales(records: [Lot]) -> List<Size?> {
     }
   }
 
+  claim if have_distinct_ids(records) {
+    every i, lot in records { (result[i] == i) == is_latest_sale(records, lot) }
+  }
+
   pieces = identify(records)
   is_earlier = named_as_earlier(records)
   var latest = Map<Size, Size>()
@@ -94,6 +125,14 @@ pub fn latest_sales(records: [Lot]) -> List<Size?> {
         latest.get(pieces[j]) is some(k)
           and records[k].outcome is :sold(best)
           and seen.date <= best.date
+      }
+    }
+
+    invariant if have_distinct_ids(records) {
+      every j in 0..i {
+        if latest.get(pieces[j]) is some(k) and k != j {
+          comes_later(records, records[k], records[j])
+        }
       }
     }
 
@@ -114,6 +153,9 @@ pub fn latest_sales(records: [Lot]) -> List<Size?> {
 
 // Returns the position of each record, by the key of its id.
 pub fn positions(records: [Lot]) -> Map<Text, Size> {
+  claim every key, at in result { at < records.size and records[at].id.key == key }
+  claim every lot in records { result.has(lot.id.key) }
+
   var found = Map<Text, Size>()
   for i, lot in records { found[lot.id.key] = i }
   found
@@ -130,24 +172,54 @@ fn Sources.merged(self, other: Sources) -> Sources {
 // Returns a flag for each record. A sale's is set if another sale's references lead to it. Its own
 // don't count, though they may come back to it through a withdrawn lot.
 fn named_as_earlier(records: [Lot]) -> List<Bool> {
-  by_key = positions(records)
-  var sources = List<Sources>(), pending = List<Size>()
-  for i, lot in records {
-    sources.push(if lot.outcome is :sold(_) { :one_sale(i) } else { :no_sale })
-    pending.push(i)
+  claim result.size == records.size
+  claim if have_distinct_ids(records) {
+    every i, lot in records {
+      if lot.outcome is :sold(_) { result[i] == is_led_to(records, lot) }
+    }
   }
+
+  by_key = positions(records)
+  var sources = List.filled_by(records.size, i => own_source(records[i], i))
+  var pending = List.filled_by(records.size, i => Size(i))
+  proof starts_sound(records, sources)
 
   // A record's sources change at most twice, so this takes linear time.
   while pending.pop() is some(at) {
-    for id in records[at].earlier {
+    invariant are_sound(records, sources) and every i in pending { i < records.size }
+    invariant every i, lot in records {
+      pending.has(i) or is_passed_on(sources, by_key, i, lot.earlier)
+    }
+
+    for n, id in records[at].earlier {
+      invariant are_sound(records, sources) and every i in pending { i < records.size }
+      invariant every i, lot in records {
+        i == at or pending.has(i) or is_passed_on(sources, by_key, i, lot.earlier)
+      }
+
+      invariant pending.has(at) or is_passed_on(sources, by_key, at, records[at].earlier[..n])
+
       next = by_key.get(id.key) else continue
       merged = sources[next].merged(sources[at])
       if merged != sources[next] {
+        proof merge_is_sound(records, sources, at, next)
         sources[next] = merged
         pending.push(next)
       }
     }
   }
 
+  prove if have_distinct_ids(records) {
+    every i, lot in records {
+      if lot.outcome is :sold(_) { (sources[i] is :several_sales) == is_led_to(records, lot) }
+    }
+  } by {
+    sources_are_exact(records, sources, by_key)
+  }
+
   sources.map(found => found is :several_sales)
+}
+
+fn own_source(lot: Lot, at: Size) -> Sources {
+  if lot.outcome is :sold(_) { :one_sale(at) } else { :no_sale }
 }

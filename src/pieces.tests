@@ -1,5 +1,5 @@
 import time { Date }
-import ./lots { Id, Sale }
+import ./lots { Sale }
 
 fn withdrawn(id: Str, earlier: Str = "") -> Lot {
   references = earlier.words().map(name => Id(name))

@@ -95,3 +95,98 @@ proof fn chain_is_joined(
     key => is_joined(pieces, first_to_name, i, key),
   )
 }
+
+spec fn Sources.includes(self, sale: Int) -> Bool {
+  self is :several_sales or (self is :one_sale(only) and only == sale)
+}
+
+spec fn sale_leads_to(records: [Lot], sale: Int, key: Str) -> Bool {
+  0 <= sale < records.size
+    and records[sale].outcome is :sold(_)
+    and has_chain(records, :one_way, records[sale].id.key, key)
+}
+
+spec fn Sources.lead_to(self, records: [Lot], key: Str) -> Bool {
+  match self {
+    :no_sale => true
+    :one_sale(sale) => sale_leads_to(records, sale, key)
+    :several_sales => any a in 0..records.size {
+      any b in 0..records.size {
+        a != b and sale_leads_to(records, a, key) and sale_leads_to(records, b, key)
+      }
+    }
+  }
+}
+
+// Each record's sources really lead to it, and a sale is among its own.
+spec fn are_sound(records: [Lot], sources: [Sources]) -> Bool {
+  sources.size == records.size and every i, lot in records {
+    sources[i].lead_to(records, lot.id.key)
+      and if lot.outcome is :sold(_) { sources[i].includes(i) }
+  }
+}
+
+// The records with these ids have all the sources that the one at `at` has.
+spec fn is_passed_on(sources: [Sources], by_key: Map<Text, Size>, at: Int, ids: [Id]) -> Bool {
+  0 <= at < sources.size and every id in ids {
+    if by_key.get(id.key) is some(next) {
+      next < sources.size
+        and (sources[at] is :no_sale
+          or sources[next] is :several_sales
+          or sources[next] == sources[at])
+    }
+  }
+}
+
+proof fn starts_sound(records: [Lot], sources: [Sources]) {
+  require sources.size == records.size
+  require every i, lot in records { sources[i] == own_source(lot, i) }
+
+  claim are_sound(records, sources)
+
+  prove every lot in records { has_chain(records, :one_way, lot.id.key, lot.id.key) } by {
+    chains.begin(records, :one_way, lot.id.key)
+  }
+}
+
+proof fn merge_is_sound(records: [Lot], sources: [Sources], at: Size, next: Size) {
+  require are_sound(records, sources), at < records.size, next < records.size
+  require any id in records[at].earlier { id.key == records[next].id.key }
+
+  claim are_sound(records, sources.with_item_at(next, sources[next].merged(sources[at])))
+
+  spec from = records[at].id.key
+  spec to = records[next].id.key
+  prove every sale in 0..records.size {
+    if sale_leads_to(records, sale, from) { sale_leads_to(records, sale, to) }
+  } by {
+    chains.extend(records, :one_way, records[sale].id.key, from, to)
+  }
+
+  prove sources[at].lead_to(records, to)
+  prove sources[next].merged(sources[at]).lead_to(records, to)
+}
+
+proof fn sources_are_exact(records: [Lot], sources: [Sources], by_key: Map<Text, Size>) {
+  require have_distinct_ids(records), are_sound(records, sources)
+  require every i, lot in records { by_key.get(lot.id.key) == i }
+  require every i, lot in records { is_passed_on(sources, by_key, i, lot.earlier) }
+
+  claim every i, lot in records {
+    if lot.outcome is :sold(_) { (sources[i] is :several_sales) == is_led_to(records, lot) }
+  }
+
+  prove every sale in 0..records.size {
+    every i, lot in records {
+      if sale_leads_to(records, sale, lot.id.key) { sources[i].includes(sale) }
+    }
+  } by {
+    chains.follow(
+      records,
+      :one_way,
+      records[sale].id.key,
+      lot.id.key,
+      key => if by_key.get(key) is some(at) { at < sources.size and sources[at].includes(sale) },
+    )
+  }
+}
