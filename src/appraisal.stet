@@ -1,5 +1,7 @@
 // Decides how each record is treated, and draws the range from those that count.
-import ./chains { are_one_piece }
+part withdrawn_lots, proofs/withdrawn_lots
+
+import ./chains { Way, are_one_piece, has_chain, refers }
 import ./estimate { Estimate }
 import ./lots { Lot, have_distinct_ids }
 import ./money { Amount }
@@ -84,6 +86,13 @@ pub fn appraise(records: [Lot], footing: Footing) -> Appraisal {
       == (lot.outcome is :sold(sale)
         and pieces.latest_sales(records)[i] == i
         and pricing.restate(sale, footing) is :priced(_))
+  }
+
+  // A counted total depends on nothing but the sale and the footing.
+  claim every i, lot in records {
+    if result.treatments[i] is :counted(working) and lot.outcome is :sold(sale) {
+      pricing.restate(sale, footing) == :priced(working)
+    }
   }
 
   latest = pieces.latest_sales(records)

@@ -54,6 +54,18 @@ pub proof fn extend(records: [Lot], way: Way, from: Str, middle: Str, to: Str) {
   }
 }
 
+pub proof fn extend_all(records: [Lot], way: Way, from: Str) {
+  claim every a: Text {
+    every b: Text {
+      if has_chain(records, way, from, a) and is_step(records, way, a, b) {
+        has_chain(records, way, from, b)
+      }
+    }
+  } by {
+    extend(records, way, from, a, b)
+  }
+}
+
 // What's true at the start of a chain, and stays true at each step, is true at its end.
 pub proof fn follow(records: [Lot], way: Way, from: Str, to: Str, holds: fn(Str) -> Bool) {
   require holds(from)
@@ -88,16 +100,7 @@ pub proof fn join(records: [Lot], way: Way, from: Str, middle: Str, to: Str) {
 
   claim has_chain(records, way, from, to)
 
-  prove every a: Text {
-    every b: Text {
-      if has_chain(records, way, from, a) and is_step(records, way, a, b) {
-        has_chain(records, way, from, b)
-      }
-    }
-  } by {
-    extend(records, way, from, a, b)
-  }
-
+  extend_all(records, way, from)
   follow(records, way, middle, to, key => has_chain(records, way, from, key))
 }
 
@@ -152,5 +155,24 @@ pub proof fn pieces_are_classes(records: [Lot]) {
     }
   } by {
     join(records, :both_ways, a, b, c)
+  }
+}
+
+// More references never break a chain.
+pub proof fn carry_over(fewer: [Lot], more: [Lot], way: Way) {
+  require every a: Text {
+    every b: Text {
+      if refers(fewer, a, b) { refers(more, a, b) }
+    }
+  }
+
+  claim every from: Text {
+    every to: Text {
+      if has_chain(fewer, way, from, to) { has_chain(more, way, from, to) }
+    }
+  } by {
+    begin(more, way, from)
+    extend_all(more, way, from)
+    follow(fewer, way, from, to, key => has_chain(more, way, from, key))
   }
 }

@@ -1,0 +1,125 @@
+// The lemmas that the claims in withdrawn_lots.stet are proved by.
+part of appraisal
+
+proof fn same_latest_sales(a: [Lot], b: [Lot]) {
+  require sales(a) == sales(b)
+  require have_same_chains(a, b, :one_way), have_same_chains(a, b, :both_ways)
+
+  claim every lot in a {
+    pieces.is_latest_sale(a, lot) == pieces.is_latest_sale(b, lot)
+  }
+
+  prove every lot in a {
+    if lot.outcome is :sold(_) { sales(a).has(lot) and b.has(lot) }
+  }
+
+  prove every lot in b {
+    if lot.outcome is :sold(_) { sales(a).has(lot) and a.has(lot) }
+  }
+
+  prove every lot in sales(a) { pieces.is_led_to(a, lot) == pieces.is_led_to(b, lot) }
+}
+
+proof fn same_totals(a: [Lot], of_a: [Treatment], b: [Lot], of_b: [Treatment]) {
+  require of_a.size == a.size, of_b.size == b.size, sales(a) == sales(b)
+  require every i, lot in a { lot.outcome is :sold(_) or of_a[i] is not :counted(_) }
+  require every j, lot in b { lot.outcome is :sold(_) or of_b[j] is not :counted(_) }
+  require every i in 0..a.size {
+    every j in 0..b.size {
+      if a[i] == b[j] { of_a[i].counted_total() == of_b[j].counted_total() }
+    }
+  }
+
+  claim of_a.filter_map(each => each.counted_total())
+    == of_b.filter_map(each => each.counted_total())
+
+  decreases a.size + b.size
+
+  i = a.size - 1
+  j = b.size - 1
+  if i >= 0 and a[i].outcome is not :sold(_) {
+    same_totals(a[..i], of_a[..i], b, of_b)
+  } else if j >= 0 and b[j].outcome is not :sold(_) {
+    same_totals(a, of_a, b[..j], of_b[..j])
+  } else if i >= 0 and j >= 0 {
+    prove sales(a) == sales(a[..i]) + [a[i]] and sales(b) == sales(b[..j]) + [b[j]]
+    same_totals(a[..i], of_a[..i], b[..j], of_b[..j])
+  }
+}
+
+proof fn same_sales(a: [Lot], b: [Lot]) {
+  require a.size == b.size
+  require every i, lot in a {
+    b[i] == lot or (lot.outcome is not :sold(_) and b[i].outcome is not :sold(_))
+  }
+
+  claim sales(a) == sales(b)
+
+  if a.size > 0 { same_sales(a[..a.size - 1], b[..a.size - 1]) }
+}
+
+proof fn same_references(a: [Lot], b: [Lot], way: Way) {
+  require every from: Text {
+    every to: Text { refers(a, from, to) == refers(b, from, to) }
+  }
+
+  claim have_same_chains(a, b, way)
+
+  chains.carry_over(a, b, way)
+  chains.carry_over(b, a, way)
+}
+
+proof fn without_keeps_the_rest(all: [Lot], at: Size, rest: [Lot]) {
+  require have_distinct_ids(all), at < all.size, rest == all.without(at)
+  require all[at].outcome is not :sold(_)
+
+  claim have_distinct_ids(rest) and sales(rest) == sales(all)
+  claim every lot in sales(all) { lot.id.key != all[at].id.key }
+  claim every from: Text {
+    every to: Text {
+      refers(all, from, to)
+        == (refers(rest, from, to)
+          or (from == all[at].id.key and any id in all[at].earlier { id.key == to }))
+    }
+  }
+
+  claim every lot in rest { all.has(lot) and lot.id.key != all[at].id.key }
+
+  prove every i, lot in all {
+    i == at or rest[if i < at { i } else { i - 1 }] == lot
+  }
+}
+
+// `all` has one reference more than `rest`, from `end`, which is in no other.
+proof fn same_chains_without(all: [Lot], rest: [Lot], end: Str, named: Str, way: Way) {
+  require every from: Text {
+    every to: Text {
+      refers(all, from, to) == (refers(rest, from, to) or (from == end and to == named))
+    }
+  }
+
+  require every other: Text {
+    not refers(rest, end, other) and not refers(rest, other, end)
+  }
+
+  require every lot in sales(all) { lot.id.key != end }
+
+  claim have_same_chains(all, rest, way)
+
+  chains.carry_over(rest, all, way)
+  prove every from in sales(all) {
+    every to in sales(all) {
+      if has_chain(all, way, from.id.key, to.id.key) {
+        has_chain(rest, way, from.id.key, to.id.key)
+      }
+    }
+  } by {
+    chains.begin(rest, way, from.id.key)
+    chains.extend_all(rest, way, from.id.key)
+    chains.follow(all, way, from.id.key, to.id.key, key => if key == end {
+      named != end and has_chain(rest, way, from.id.key, named)
+    } else {
+      has_chain(rest, way, from.id.key, key)
+    })
+  }
+}

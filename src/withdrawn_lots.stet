@@ -1,0 +1,76 @@
+// Proves that a lot that didn't sell, whether withdrawn or unsold, affects the range only by
+// carrying a chain of references between two sales. NOTES.md says why it may do that.
+part of appraisal
+
+pub spec fn sales(records: [Lot]) -> [Lot] { records.filter(lot => lot.outcome is :sold(_)) }
+
+// Two files with the same sales, and the same chains between those, have the same range and median,
+// whatever other lots they hold.
+pub proof fn only_sales_and_their_chains_matter(a: [Lot], b: [Lot], footing: Footing) {
+  require have_distinct_ids(a), have_distinct_ids(b), sales(a) == sales(b)
+  require have_same_chains(a, b, :one_way), have_same_chains(a, b, :both_ways)
+
+  claim if appraise(a, footing) returns x and appraise(b, footing) returns y { x.range == y.range }
+
+  same_latest_sales(a, b)
+  if appraise(a, footing) returns x and appraise(b, footing) returns y {
+    same_totals(a, x.treatments, b, y.treatments)
+  }
+}
+
+pub spec fn have_same_chains(a: [Lot], b: [Lot], way: Way) -> Bool {
+  every from in sales(a) {
+    every to in sales(a) {
+      has_chain(a, way, from.id.key, to.id.key) == has_chain(b, way, from.id.key, to.id.key)
+    }
+  }
+}
+
+// Nothing about such a lot matters but its id and its references.
+pub proof fn what_it_lists_is_ignored(a: [Lot], b: [Lot], footing: Footing) {
+  require have_distinct_ids(a), a.size == b.size
+  require every i, lot in a {
+    b[i] == lot
+      or (lot.outcome is not :sold(_)
+        and b[i].outcome is not :sold(_)
+        and b[i].id == lot.id
+        and b[i].earlier == lot.earlier)
+  }
+
+  claim if appraise(a, footing) returns x and appraise(b, footing) returns y { x.range == y.range }
+
+  same_sales(a, b)
+  same_references(a, b, :one_way)
+  same_references(a, b, :both_ways)
+  only_sales_and_their_chains_matter(a, b, footing)
+}
+
+// Such a lot can be added or removed, on any row, if it's at the end of a chain or on none: it
+// refers to nothing, or else it refers to one id and nothing refers to it.
+pub proof fn a_loose_end_is_ignored(all: [Lot], at: Size, rest: [Lot], footing: Footing) {
+  require have_distinct_ids(all), at < all.size, rest == all.without(at)
+  require all[at].outcome is not :sold(_)
+  require all[at].earlier.is_empty()
+    or (all[at].earlier.size == 1 and is_never_named(all, all[at].id.key))
+
+  claim if appraise(all, footing) returns x and appraise(rest, footing) returns y {
+    x.range == y.range
+  }
+
+  without_keeps_the_rest(all, at, rest)
+  if all[at].earlier.is_empty() {
+    same_references(all, rest, :one_way)
+    same_references(all, rest, :both_ways)
+  } else {
+    same_chains_without(all, rest, all[at].id.key, all[at].earlier[0].key, :one_way)
+    same_chains_without(all, rest, all[at].id.key, all[at].earlier[0].key, :both_ways)
+  }
+
+  only_sales_and_their_chains_matter(all, rest, footing)
+}
+
+pub spec fn is_never_named(records: [Lot], key: Str) -> Bool {
+  every lot in records {
+    every id in lot.earlier { id.key != key }
+  }
+}
