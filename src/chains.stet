@@ -117,7 +117,6 @@ pub proof fn turn_around(records: [Lot], from: Str, to: Str) {
       }
     }
   } by {
-    begin(records, :both_ways, b)
     extend(records, :both_ways, b, b, a)
     join(records, :both_ways, b, a, from)
   }
@@ -133,7 +132,6 @@ pub proof fn pieces_are_classes(records: [Lot]) {
       if refers(records, a, b) { has_chain(records, :both_ways, a, b) }
     }
   } by {
-    begin(records, :both_ways, a)
     extend(records, :both_ways, a, a, b)
   }
 
@@ -172,7 +170,6 @@ pub proof fn carry_over(fewer: [Lot], more: [Lot], way: Way) {
     }
   } by {
     begin(more, way, from)
-    extend_all(more, way, from)
     follow(fewer, way, from, to, key => has_chain(more, way, from, key))
   }
 }

@@ -26,9 +26,10 @@ pub fn identify(records: [Lot]) -> List<Size> {
   }
 
   var pieces = UnionFind.new(), first_to_name = Map<Text, Size>()
-  proof starts_apart(records, pieces)
   for i, lot in records {
     invariant every j in 0..i { is_all_joined(pieces, first_to_name, j, records[j]) }
+
+    // This keeps unconnected records apart, as the one above keeps connected ones together.
     invariant has_only_chains(records, pieces)
     invariant has_only_names(records, first_to_name)
 

@@ -40,8 +40,7 @@ pub proof fn what_it_lists_is_ignored(a: [Lot], b: [Lot], footing: Footing) {
   claim if appraise(a, footing) returns x and appraise(b, footing) returns y { x.range == y.range }
 
   same_sales(a, b)
-  same_references(a, b, :one_way)
-  same_references(a, b, :both_ways)
+  same_references(a, b)
   only_sales_and_their_chains_matter(a, b, footing)
 }
 
@@ -57,10 +56,8 @@ pub proof fn a_loose_end_is_ignored(all: [Lot], at: Size, rest: [Lot], footing: 
     x.range == y.range
   }
 
-  without_keeps_the_rest(all, at, rest)
   if all[at].earlier.is_empty() {
-    same_references(all, rest, :one_way)
-    same_references(all, rest, :both_ways)
+    same_references(all, rest)
   } else {
     same_chains_without(all, rest, all[at].id.key, all[at].earlier[0].key, :one_way)
     same_chains_without(all, rest, all[at].id.key, all[at].earlier[0].key, :both_ways)

@@ -33,13 +33,6 @@ spec fn has_only_names(records: [Lot], first_to_name: Map<Text, Size>) -> Bool {
   }
 }
 
-proof fn starts_apart(records: [Lot], pieces: UnionFind) {
-  require every k: Int { pieces.smallest_in_set(k) == k }
-  claim has_only_chains(records, pieces)
-
-  chains.pieces_are_classes(records)
-}
-
 proof fn name_has_chain(records: [Lot], i: Size, key: Str) {
   require i < records.size
   require key == records[i].id.key or any id in records[i].earlier { id.key == key }
@@ -162,9 +155,6 @@ proof fn merge_is_sound(records: [Lot], sources: [Sources], at: Size, next: Size
   } by {
     chains.extend(records, :one_way, records[sale].id.key, from, to)
   }
-
-  prove sources[at].lead_to(records, to)
-  prove sources[next].merged(sources[at]).lead_to(records, to)
 }
 
 proof fn sources_are_exact(records: [Lot], sources: [Sources], by_key: Map<Text, Size>) {

@@ -42,7 +42,6 @@ proof fn same_totals(a: [Lot], of_a: [Treatment], b: [Lot], of_b: [Treatment]) {
   } else if j >= 0 and b[j].outcome is not :sold(_) {
     same_totals(a, of_a, b[..j], of_b[..j])
   } else if i >= 0 and j >= 0 {
-    prove sales(a) == sales(a[..i]) + [a[i]] and sales(b) == sales(b[..j]) + [b[j]]
     same_totals(a[..i], of_a[..i], b[..j], of_b[..j])
   }
 }
@@ -58,35 +57,14 @@ proof fn same_sales(a: [Lot], b: [Lot]) {
   if a.size > 0 { same_sales(a[..a.size - 1], b[..a.size - 1]) }
 }
 
-proof fn same_references(a: [Lot], b: [Lot], way: Way) {
+proof fn same_references(a: [Lot], b: [Lot]) {
   require every from: Text {
     every to: Text { refers(a, from, to) == refers(b, from, to) }
   }
 
-  claim have_same_chains(a, b, way)
-
-  chains.carry_over(a, b, way)
-  chains.carry_over(b, a, way)
-}
-
-proof fn without_keeps_the_rest(all: [Lot], at: Size, rest: [Lot]) {
-  require have_distinct_ids(all), at < all.size, rest == all.without(at)
-  require all[at].outcome is not :sold(_)
-
-  claim have_distinct_ids(rest) and sales(rest) == sales(all)
-  claim every lot in sales(all) { lot.id.key != all[at].id.key }
-  claim every from: Text {
-    every to: Text {
-      refers(all, from, to)
-        == (refers(rest, from, to)
-          or (from == all[at].id.key and any id in all[at].earlier { id.key == to }))
-    }
-  }
-
-  claim every lot in rest { all.has(lot) and lot.id.key != all[at].id.key }
-
-  prove every i, lot in all {
-    i == at or rest[if i < at { i } else { i - 1 }] == lot
+  claim every way: Way { have_same_chains(a, b, way) } by {
+    chains.carry_over(a, b, way)
+    chains.carry_over(b, a, way)
   }
 }
 
