@@ -41,7 +41,7 @@ pub fn read(text: Str) -> List<Lot> {
   claim if succeeds { have_distinct_ids(result) }
 
   var lots = List<Lot>(), lines_by_id = Map<Text, Int>()
-  for row in sheet.rows(text, columns) {
+  sheet.each_row(text, columns, row => {
     invariant have_distinct_ids(lots) and every lot in lots { lines_by_id.has(lot.id.key) }
 
     id = Id(row.name("id"))
@@ -56,7 +56,7 @@ pub fn read(text: Str) -> List<Lot> {
     lines_by_id[id.key] = row.line
     description = row.text("description")
     lots.push(Lot { id, earlier: read_earlier(row), description, outcome: read_outcome(row) })
-  }
+  })
 
   lots
 }

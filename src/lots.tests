@@ -54,3 +54,7 @@ test "references separated by commas aren't taken for one id" {
     == `2: earlier is "A1, A2", but should be ids separated by semicolons`
   expect mistake_in(`"A,1",,,unsold,,,,,`).starts_with(`2: id is "A,1"`)
 }
+
+test "a mistake in a cell is reported ahead of a broken row below it" {
+  expect mistake_in("A1,,,lost,,,,,\nA2,too,short").starts_with(`2: status is "lost"`)
+}

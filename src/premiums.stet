@@ -72,32 +72,37 @@ fn Terms.first_day(self) -> Int {
 }
 
 pub fn read(text: Str) -> Premiums {
-  rows = sheet.rows(text, ["house", "currency", "since", "above", "percent"])
-  by_terms = rows.group_by(row => {
+  var by_terms = Map<(Saleroom, Date?), Map<Amount, (Percent, Row)>>()
+  sheet.each_row(text, ["house", "currency", "since", "above", "percent"], row => {
     since = if row.is_blank("since") { none } else { row.date("since") }
-    (saleroom(row.name("house"), row.currency("currency")), since)
+    room = saleroom(row.name("house"), row.currency("currency"))
+    above = read_above(row)
+    edit tiers = by_terms.get_or_insert((room, since), Map())
+    if tiers.has(above) {
+      fail row.mistake("another tier for this house, currency and date starts at the same amount")
+    }
+
+    tiers[above] = (read_percent(row), row)
   })
 
   var premiums = Premiums.new()
-  for (room, since), tier_rows in by_terms {
-    premiums.terms.get_or_insert(room, []).push(Terms { since, schedule: read_schedule(tier_rows) })
+  for (room, since), tiers in by_terms {
+    premiums.terms.get_or_insert(room, []).push(Terms { since, schedule: to_schedule(tiers) })
   }
 
   premiums
 }
 
-fn read_schedule(rows: [Row]) -> Schedule {
+// A tier may be on any row, so a missing first one only shows once the whole file has been read.
+fn to_schedule(by_start: Map<Amount, (Percent, Row)>) -> Schedule {
   var tiers = List<Tier>()
-  for (above, row) in rows.map(row => (read_above(row), row)).sorted_by(pair => pair.0) {
+  for above in by_start.keys().sorted() {
+    (percent, row) = by_start[above]
     if tiers.is_empty() and above != 0 {
       fail row.mistake("the lowest tier for this house, currency and date has to start at 0")
     }
 
-    if tiers.last()?.above == above {
-      fail row.mistake("another tier for this house, currency and date starts at the same amount")
-    }
-
-    tiers.push(Tier { above, percent: read_percent(row) })
+    tiers.push(Tier { above, percent })
   }
 
   Schedule { tiers }

@@ -71,3 +71,9 @@ test "every tier that's read goes to its own house, currency and date" (generate
     expect premiums.on_1000(house.name, code.name.upper_ascii(), date) == expected
   }
 }
+
+test "the first mistake in the file is the one that's reported" {
+  later = each("B,$,,0,5", "A,GBP,,0,x", "A,GBP,,0,5,5")
+  expect read_lines("A,GBP,,600,x\n{later}") fails Mistake { line: 2, .. }
+  expect read_lines("B,GBP,,0,5\nB,GBP,,0,6\n{later}") fails Mistake { line: 3, .. }
+}

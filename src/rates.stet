@@ -132,7 +132,7 @@ fn Rates.latest_from(self, base: Currency, counter: Currency, date: Date) -> Quo
 
 pub fn read(text: Str) -> Rates {
   var quotes = List<Quote>(), seen = Map<(Date, Currency, Currency), (Rate, Int)>()
-  for row in sheet.rows(text, ["date", "from", "to", "rate"]) {
+  sheet.each_row(text, ["date", "from", "to", "rate"], row => {
     quote = read_quote(row)
     key = (quote.date, quote.base, quote.counter)
     (rate, line) = seen.get_or_insert(key, (quote.rate, row.line))
@@ -141,7 +141,7 @@ pub fn read(text: Str) -> Rates {
     }
 
     quotes.push(quote)
-  }
+  })
 
   Rates.of(quotes)
 }

@@ -8,16 +8,16 @@ pub data Mistake { line: Int, message: Text }
 
 pub type Row { pub readonly line: Int, cells: Map<Text, Text> }
 
-// Returns the rows that aren't blank. Every one of `columns` has to be in the header, even one
-// whose cells may be blank, so that a misspelled heading can't pass for a column with nothing in
-// it.
-pub fn rows(text: Str, columns: [Str]) -> List<Row> {
-  read_rows(text, columns) catch csv.ParseError(e) {
+// Passes on each row that isn't blank before it reads the next, so that the first mistake is the
+// one that's reported. Every one of `columns` has to be in the header, even one whose cells may be
+// blank, so that a misspelled heading can't pass for a column with nothing in it.
+pub fn each_row(text: Str, columns: [Str], handle: fn(Row) fails Mistake) {
+  read_rows(text, columns, handle) catch csv.ParseError(e) {
     fail Mistake { line: e.line, message: "{e.kind.message()}" }
   }
 }
 
-fn read_rows(text: Str, columns: [Str]) -> List<Row> {
+fn read_rows(text: Str, columns: [Str], handle: fn(Row) fails Mistake) {
   var reader = csv.named_reader(text, csv.guess_separator(text))
   reader.rename_columns(name => unicode.name_key(name))
   for column in columns {
@@ -26,7 +26,6 @@ fn read_rows(text: Str, columns: [Str]) -> List<Row> {
     }
   }
 
-  var found = List<Row>()
   while reader.next() {
     var cells = Map<Text, Text>()
     for column in columns {
@@ -34,10 +33,8 @@ fn read_rows(text: Str, columns: [Str]) -> List<Row> {
       cells[column] = unicode.words(cell).list().join(" ")
     }
 
-    if cells.any((_, cell) => not cell.is_empty()) { found.push(Row { line: reader.line, cells }) }
+    if cells.any((_, cell) => not cell.is_empty()) { handle(Row { line: reader.line, cells }) }
   }
-
-  found
 }
 
 // Returns the cell's words, with one space between them.

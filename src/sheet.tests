@@ -1,3 +1,9 @@
+fn rows(text: Str, columns: [Str]) -> List<Row> {
+  var found = List<Row>()
+  each_row(text, columns, row => found.push(row))
+  found
+}
+
 test "columns are found by name, whatever the separator, and others are ignored" {
   separator = each(",", ";", "\t")
   found = rows("\u{feff}Notes, B ,A\r\nx,2,1\r\n".replace(",", separator), ["a", "b"])
