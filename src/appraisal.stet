@@ -16,6 +16,12 @@ pub type Treatment =
   | unsold(listed: Text)
 
 pub fn Treatment.counted_total(self) -> Amount? {
+  // The claims on the range call this too, so a slip here would otherwise change them with it.
+  claim match self {
+    :counted(working) => result == working.total
+    :unpriced(_) | :resold(_, _) | :withdrawn(_) | :unsold(_) => result is none
+  }
+
   if self is :counted(working) { working.total } else { none }
 }
 
