@@ -4,7 +4,9 @@
 - **May a withdrawn lot connect two sales?** The spec says that withdrawn lots never affect the
   range, and also that a piece counts once, however long its chain of references. If a sale refers
   to a withdrawn lot, which refers to an earlier sale, the two rules pull apart. The program follows
-  the chain, since otherwise one piece would count twice. Nothing else about the lot matters.
+  the chain, since otherwise one piece would count twice. So it does if the lot itself refers to
+  both sales, and a chain through it can also say which of two sales on one day came later. Nothing
+  else about the lot matters.
 - **Should old prices be adjusted for inflation?** The spec names only fees and currencies, so they
   aren't. Nor are sales tax and other charges added.
 
@@ -18,7 +20,8 @@
 6. Every record is in the report, with what was done with it and why.
 
 ## Other rules
-- The first mistake in a file stops the run, with its line, and no range is printed.
+- The first mistake in a file stops the run, with its line, and no range is printed. A set of tiers
+  with none at 0 is only found once the rest of its file has been read.
 - Ids, houses, statuses and headings match in any case. Two records can't share an id.
 - `passed` and `bought in` mean `unsold`. An unsold lot is treated as a withdrawn one is.
 - Cells may be separated by semicolons or tabs, but a decimal mark is always a point.

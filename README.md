@@ -62,20 +62,31 @@ ignored. Write dates as `2026-03-31`, currencies as `GBP`, and amounts as `12500
 
 ## What's proved, and what's tested
 These are proved of the appraisal, for any records, premiums and rates once they've been read:
-- A counted price has the premium exactly once. A total gets none, and a hammer price gets one,
-  in which each part of the bid is charged in exactly one tier.
-- Only sales count. A withdrawn or unsold lot never counts, and never replaces a sale.
-- Of the records that a chain of references connects, at most one counts, and none sold later than
-  that one.
-- A converted price uses a rate for the right two currencies, which is neither after the sale nor
-  too old, and is right to the nearest cent.
-- There's a range whenever a sale counts. Both its ends are counted prices, with the median between.
+- **The premium** is in a counted price exactly once. A total gets none. A hammer price gets one, by
+  the tiers of its own house and currency that were in effect on its date, with each part of the bid
+  charged in exactly one tier.
+- **The rate** is the newest of your own for the two currencies that isn't after the sale, and it
+  isn't too old. The result is right to the nearest cent.
+- **The working** that's handed to the report has the premium, the bands and the rate that make up
+  the total. That holds for a replaced sale too.
+- **A piece counts once.** Records are of one piece if a chain of references connects them, and only
+  then. Only its latest sale can count, with a tie on one day settled as NOTES.md says.
+- **Nothing is left out without cause.** A piece's latest sale counts unless it really lacks a
+  price, a known basis, a premium or a usable rate, or its total is too large to hold.
+- **A withdrawn or unsold lot** never counts or replaces a sale, and nothing that it lists changes
+  the range or the median. Nor does adding or removing it, unless that makes or breaks a chain of
+  references between two sales. Such a chain can make them one piece, or settle a tie on one day.
+- **The range** is there whenever a sale counts. Its ends are the counted prices that "How it
+  decides" names, so fewer than a quarter of the prices lie beyond either end. The median is the
+  middle price, or halfway between the middle two.
 
-These are only tested, most of them also against an independent model:
-- reading the files, and the report's text and cautions
-- finding the house's tiers for a date, and the newest rate
-- that unconnected records stay separate, and which of two sales on one day is the later
-- which prices are the range's ends and its median, and that what a withdrawn lot lists makes no
-  other difference
-
-A total that's too large to hold is caught as the program runs, and its sale is left out.
+The proofs stop at reading and at printing. These are only tested:
+- Reading the files and the options, and which spellings are the same id or house. Of reading, it's
+  only proved that no two records share an id, and that sorting the rates loses and adds none.
+- The report's text: that it has every record, prints the appraisal's figures, and says "below",
+  "within" or "above the range". All but its cautions is compared with an independent model, in
+  src/model.tests, on generated records from three houses in three currencies.
+- The cautions and the exit codes, by examples.
+- That the order of the records makes no difference.
+- That a run finishes without a crash, since the proofs only cover runs that do. The largest test
+  has 200,000 records and 100,000 rates.
