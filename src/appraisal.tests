@@ -30,3 +30,12 @@ test "an earlier sale doesn't stand in for a latest one that can't be priced" {
   expect appraisal.treatments is [:resold(1, _), :unpriced(_)]
   expect appraisal.range is none
 }
+
+test "a reference finds an id that was pasted from a catalog" {
+  (pasted, typed) = each(("A1\u{200b}", "A1"), ("Ashby’s 12", "Ashby's 12"))
+  appraisal = appraised([
+    "{pasted},2024-01-01,A,sold,100,USD,total,,",
+    "b,2025-01-01,A,sold,200,USD,total,{typed},",
+  ])
+  expect appraisal.treatments is [:resold(1, _), :counted(_)]
+}

@@ -77,3 +77,8 @@ test "the first mistake in the file is the one that's reported" {
   expect read_lines("A,GBP,,600,x\n{later}") fails Mistake { line: 2, .. }
   expect read_lines("B,GBP,,0,5\nB,GBP,,0,6\n{later}") fails Mistake { line: 3, .. }
 }
+
+test "new terms replace the old, though their house's name was pasted from its page" {
+  premiums = read_lines("Ashby,GBP,,0,20\nAshby\u{200b},GBP,2025-01-01,0,26")
+  expect premiums.on_1000("Ashby", "GBP", "2026-01-01") == 260
+}
