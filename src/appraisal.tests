@@ -1,3 +1,5 @@
+import random
+import ./premiums
 import ./samples
 
 fn appraised(lines: [Str]) -> Appraisal { appraise(samples.records(lines), samples.footing()) }
@@ -38,4 +40,40 @@ test "a reference finds an id that was pasted from a catalog" {
     "b,2025-01-01,A,sold,200,USD,total,{typed},",
   ])
   expect appraisal.treatments is [:resold(1, _), :counted(_)]
+}
+
+// A character of a name, in each form that a reader would take for the same one.
+table Glyph  | forms: [Str] {
+  e          | ["e", "E"]
+  e_acute    | ["é", "É", "e\u{301}", "e\u{200d}\u{301}"]
+  one        | ["1"]
+  two        | ["2"]
+  apostrophe | ["'", "’", "‘", "ʼ", "´", "`"]
+  hyphen     | ["-", "\u{2010}", "\u{2011}", "–", "—"]
+  gap_and_e  | [" e", "  e", "\u{a0}e", " \u{200b} e"]
+}
+
+const invisible: [Str] = ["", "\u{200b}", "\u{ad}", "\u{200e}", "\u{2060}", "\u{feff}"]
+
+fn spelled(name: [Glyph], edit rng: random.Rng) -> Text {
+  var text = "n"
+  for glyph in name {
+    text.add(glyph.forms[rng.below(glyph.forms.size)])
+    text.add(invisible[rng.below(invisible.size)])
+  }
+
+  text
+}
+
+test "ids and houses match exactly when they read alike" (a: List<Glyph>, b: Glyph, seed: u64) {
+  name = a.first_items(4)
+  var other = copy name, rng = random.new(seed)
+  if not name.is_empty() and each(false, true) { other[rng.below(name.size)] = b }
+  terms = premiums.read("house,currency,since,above,percent\n{spelled(name, edit rng)},USD,,0,25")
+  first = "{spelled(name, edit rng)},2024-01-01,A,sold,100,USD,total,,"
+  second = "b,2025-01-01,{spelled(other, edit rng)},sold,200,USD,hammer,{spelled(other, edit rng)},"
+  appraisal =
+    appraise(samples.records([first, second]), Footing { ..samples.footing(), premiums: terms })
+  expect (appraisal.treatments[0] is :resold(_, _)) == (name == other)
+  expect (appraisal.treatments[1] is :counted(_)) == (name == other)
 }
