@@ -22,7 +22,9 @@
 ## Other rules
 - The first mistake in a file stops the run, with its line, and no range is printed. A set of tiers
   with none at 0 is only found once the rest of its file has been read.
-- Ids, houses, statuses and headings match in any case. Two records can't share an id.
+- Ids, houses, statuses and headings match in any case. In ids, houses and headings, invisible
+  characters and the style of an apostrophe or a dash don't matter either, but accents do. Two
+  records can't share an id.
 - `passed` and `bought in` mean `unsold`. An unsold lot is treated as a withdrawn one is.
 - Cells may be separated by semicolons or tabs, but a decimal mark is always a point.
 - Amounts have at most two decimal places, in every currency. Percentages have four, and rates 12.

@@ -1,16 +1,16 @@
 // The auction records, as the appraiser gathered them.
 import time { Date }
-import unicode
 import ./money { Amount, Currency }
 import ./sheet { Row }
+import ./spelling
 
 // `earlier` names other records of the same piece, which needn't be in the file.
 pub data Lot { id: Id, earlier: List<Id>, description: Text, outcome: Outcome }
 
-// Ids are shown as they were typed, and compared by their keys, which ignore case.
+// Ids are shown as they were typed, and compared by their keys.
 pub data Id { text: Text, key: Text }
 
-pub fn Id.new(text: Str) -> Id { Id { text, key: unicode.name_key(text) } }
+pub fn Id.new(text: Str) -> Id { Id { text, key: spelling.key(text) } }
 
 // A lot that didn't sell has no Price. What it lists is kept as text, only to be shown.
 pub type Outcome = sold(Sale) | withdrawn(listed: Text) | unsold(listed: Text)
@@ -62,7 +62,7 @@ pub fn read(text: Str) -> List<Lot> {
 }
 
 // Taken as an id, one of these would make a single piece of all the records that use it.
-const placeholders: [Str] = ["-", "--", "–", "—", "?", "n/a", "na", "no", "none", "unknown", "yes"]
+const placeholders: [Str] = ["-", "--", "?", "n/a", "na", "no", "none", "unknown", "yes"]
 
 fn read_earlier(row: Row) -> List<Id> {
   // Taken as one id, "A1, A2" would link to neither record, and the piece would count three times.
@@ -70,8 +70,8 @@ fn read_earlier(row: Row) -> List<Id> {
     fail row.unexpected("earlier", "ids separated by semicolons")
   }
 
-  names = row.text("earlier").split(';').filter(name => not name.is_blank())
-  ids = names.map(name => Id(name.trim()))
+  names = row.text("earlier").split(';').map(name => spelling.tidy(name))
+  ids = names.filter(name => not name.is_empty()).map(name => Id(name))
   if ids.any(id => placeholders.has(id.key)) { fail row.unexpected("earlier", "ids, or blank") }
   ids
 }

@@ -58,3 +58,8 @@ test "references separated by commas aren't taken for one id" {
 test "a mistake in a cell is reported ahead of a broken row below it" {
   expect mistake_in("A1,,,lost,,,,,\nA2,too,short").starts_with(`2: status is "lost"`)
 }
+
+test "a cell or a reference that looks blank is blank" {
+  expect read_lines("A1,,,unsold,,,,,\u{200b}{each("", "; \u{feff}")}")[0].earlier == []
+  expect mistake_in("\u{200b},,,unsold,,,,,") == "2: id is blank, but should be filled in"
+}

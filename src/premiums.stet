@@ -1,9 +1,9 @@
 // Each auction house's buyer's premium, by currency and by when it took effect.
 import time { Date }
-import unicode
 import ./money { Amount, Currency }
 import ./schedule { Hundredths, Percent, Schedule, Tier }
 import ./sheet { Row }
+import ./spelling
 
 // Terms with no date apply until the house's first dated ones.
 pub data Terms { since: Date?, schedule: Schedule }
@@ -14,13 +14,7 @@ pub type Premiums { terms: Map<Saleroom, List<Terms>> }
 data Saleroom { house_key: Text, currency: Currency }
 
 fn saleroom(house: Str, currency: Currency) -> Saleroom {
-  Saleroom { house_key: house_key(house), currency }
-}
-
-// Two spellings are of one house if they have the same key.
-fn house_key(house: Str) -> Text {
-  // Catalogs and word processors disagree about the apostrophe in a name.
-  unicode.name_key(house).replace("’", "'")
+  Saleroom { house_key: spelling.key(house), currency }
 }
 
 pub fn Premiums.new() -> Premiums { Premiums { terms: Map() } }
@@ -33,7 +27,7 @@ pub spec fn Premiums.offers(
   currency: Currency,
   date: Date,
 ) -> Bool {
-  @terms.get(Saleroom { house_key: house_key(house), currency }) is some(history)
+  @terms.get(Saleroom { house_key: spelling.key(house), currency }) is some(history)
     and history.has(terms)
     and if terms.since is some(since) { since <= date }
 }

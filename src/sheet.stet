@@ -1,8 +1,8 @@
 // Reads the CSV files that an appraiser saves from a spreadsheet.
 import csv
 import time { Date }
-import unicode
 import ./money { Amount, Currency }
+import ./spelling
 
 pub data Mistake { line: Int, message: Text }
 
@@ -19,7 +19,7 @@ pub fn each_row(text: Str, columns: [Str], handle: fn(Row) fails Mistake) {
 
 fn read_rows(text: Str, columns: [Str], handle: fn(Row) fails Mistake) {
   var reader = csv.named_reader(text, csv.guess_separator(text))
-  reader.rename_columns(name => unicode.name_key(name))
+  reader.rename_columns(name => spelling.key(name))
   for column in columns {
     if not reader.names.has(column) {
       fail Mistake { line: reader.line, message: "the header has no column named \"{column}\"" }
@@ -30,7 +30,7 @@ fn read_rows(text: Str, columns: [Str], handle: fn(Row) fails Mistake) {
     var cells = Map<Text, Text>()
     for column in columns {
       cell = reader.get(column) else panic("the header has every column")
-      cells[column] = unicode.words(cell).list().join(" ")
+      cells[column] = spelling.tidy(cell)
     }
 
     if cells.any((_, cell) => not cell.is_empty()) { handle(Row { line: reader.line, cells }) }

@@ -1,0 +1,27 @@
+// Decides which spellings are of the same id, house or heading.
+import unicode
+
+// Returns a key that's the same for names that read alike. A name that's pasted from a page may
+// differ from a typed one in its apostrophes and dashes, and by characters that can't be seen.
+pub fn key(name: Str) -> Text {
+  var visible = ""
+  for c in name.chars {
+    if not unicode.is_default_ignorable(c) { visible.push_char(as_typed(c)) }
+  }
+
+  unicode.name_key(tidy(visible))
+}
+
+fn as_typed(c: Char) -> Char {
+  match c {
+    '’' | '‘' | 'ʼ' | '´' | '`' => '\''
+    '\u{2010}'..='\u{2015}' | '\u{2212}' => '-'  // hyphens, dashes and the minus sign
+    else => c
+  }
+}
+
+// Returns the words that can be seen, with one space between them.
+pub fn tidy(text: Str) -> Text {
+  words = unicode.words(text)
+  words.filter(word => word.chars.any(c => not unicode.is_default_ignorable(c))).join(" ")
+}
