@@ -63,3 +63,8 @@ test "a cell or a reference that looks blank is blank" {
   expect read_lines("A1,,,unsold,,,,,\u{200b}{each("", "; \u{feff}")}")[0].earlier == []
   expect mistake_in("\u{200b},,,unsold,,,,,") == "2: id is blank, but should be filled in"
 }
+
+test "a 0 for no earlier sale doesn't make one piece of unrelated sales" {
+  expect mistake_in("A1,2026-03-05,A,sold,5,GBP,total,,0\nA2,2026-03-06,A,sold,9,GBP,total,,0")
+    .starts_with(`3: earlier has "0"`)
+}
