@@ -1,3 +1,5 @@
+import ./pieces
+
 fn read_lines(lines: Str) -> List<Lot> {
   read("id,date,house,status,price,currency,basis,description,earlier\n{lines}")
 }
@@ -67,4 +69,27 @@ test "a cell or a reference that looks blank is blank" {
 test "a 0 for no earlier sale doesn't make one piece of unrelated sales" {
   expect mistake_in("A1,2026-03-05,A,sold,5,GBP,total,,0\nA2,2026-03-06,A,sold,9,GBP,total,,0")
     .starts_with(`3: earlier has "0"`)
+}
+
+const remarks: [Str] = [
+  "0", "0.00", "#N/A", "null", "FALSE", "tbc", "not", "known", "private collection", "keine", "无",
+  ".", "-", "?", "(", ")", "x",
+]
+
+test "no remark in earlier makes one piece of two records" (first: u8, others: List<u8>) {
+  picks = [first] + others.first_items(3)
+  remark = picks.map(pick => remarks[Int(pick) % remarks.size]).join(each("", " "))
+  records = read_lines("A1,,,unsold,,,,,{remark}\nA2,,,unsold,,,,,{remark}") catch e {
+    expect e.message.starts_with("earlier ") and e.message.contains(remark)
+    return
+  }
+
+  expect Set.of(pieces.identify(records)).size == 2
+}
+
+test "a real id joins the records that name it" (number: u16) {
+  id = "{each("", "A", "Ashby lot ")}{Int(number) + 1}"
+  expect pieces.identify(read_lines("x,,,unsold,,,,,{id}\ny,,,unsold,,,,,{id}")) == [0, 0]
+  expect pieces.identify(read_lines("x,,,unsold,,,,,z\ny,,,unsold,,,,,z\nz,,,unsold,,,,,"))
+    == [0, 0, 0]
 }
