@@ -21,7 +21,8 @@
 
 ## Other rules
 - The first mistake in a file stops the run, with its line, and no range is printed. A set of tiers
-  with none at 0 is only found once the rest of its file has been read.
+  with none at 0, and a remark that records share in `earlier`, are only found once the rest of the
+  file has been read.
 - Ids, houses, statuses and headings match in any case. In ids, houses and headings, invisible
   characters and the style of an apostrophe or a dash don't matter either, but accents do. Two
   records can't share an id.
@@ -35,7 +36,8 @@
 - A sale's price of 0 is a mistake, since databases use it for a price that they don't know.
 - A premium below 1% needs a `%`, since 0.25 may be a spreadsheet's way of saving 25%.
 - A placeholder in `earlier`, such as `n/a` or `-`, is a mistake, since as an id it would join
-  unrelated records.
+  unrelated records. So is anything that two records have there, such as `0` or `not known`, unless
+  it's a record's id or is numbered, as `12`, `A12` and `A0` are.
 - Dates decide which sale is latest, even against a reference. Within one day, a sale that no other
   sale's references lead to comes later, and after that the id that sorts last.
 - A reference to a missing id, to the record itself or to a later sale gets a caution.

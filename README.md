@@ -53,7 +53,8 @@ ignored. Write dates as `2026-03-31`, currencies as `GBP`, and amounts as `12500
 - **Gaps.** A sale that lacks a price, a known basis, a premium or a rate is left out, with the
   reason. If that's a piece's latest sale, an earlier one doesn't stand in for it.
 - **Repeat sales.** Records are of one piece if any chain of references connects them, even through
-  a withdrawn lot or an id that isn't in the file.
+  a withdrawn lot or an id that isn't in the file. Such an id needs a number in it, as in `Ashby 12`,
+  to tell it from a remark such as `not known`.
 - **Suspected resales.** Unlinked pieces whose descriptions have the same words both count, with a
   caution. Add a reference if they're the same piece.
 - **The range** is the middle half of the counted prices, widened to real prices. It passes over one

@@ -1,7 +1,8 @@
 // The auction records, as the appraiser gathered them.
 import time { Date }
+import unicode
 import ./money { Amount, Currency }
-import ./sheet { Row }
+import ./sheet { Mistake, Row }
 import ./spelling
 
 // `earlier` names other records of the same piece, which needn't be in the file.
@@ -58,10 +59,34 @@ pub fn read(text: Str) -> List<Lot> {
     lots.push(Lot { id, earlier: read_earlier(row), description, outcome: read_outcome(row) })
   })
 
+  refuse_shared_remarks(lots, lines_by_id)
   lots
 }
 
-// Taken as an id, one of these would make a single piece of all the records that use it.
+// Records that name the same missing id are one piece, so a remark such as "not known" or "0" would
+// join all that have it. Remarks can't all be listed, so such an id has to have a number in it.
+fn refuse_shared_remarks(lots: [Lot], lines_by_id: Map<Text, Int>) {
+  var first_lines = Map<Text, Int>()
+  for lot in lots {
+    line = lines_by_id[lot.id.key]
+    for id in lot.earlier {
+      if lines_by_id.has(id.key) or id.is_numbered() { continue }
+      first_line = first_lines.get_or_insert(id.key, line)
+      if first_line == line { continue }
+      message = "earlier has \"{id.text}\", as on line {first_line}, but no record has that id. "
+        + "Remove it, or use an id such as A1 if they're the same piece"
+      fail Mistake { line, message }
+    }
+  }
+}
+
+// True of 12, A12 and A0, but not of a zero by itself, which is a way to say that there's none.
+fn Id.is_numbered(self) -> Bool {
+  @key.bytes.any(byte => byte is '1'..='9')
+    or (@key.has('0') and @key.chars.any(c => unicode.is_letter(c)))
+}
+
+// These are never taken for references, even if a record has one as its id.
 const placeholders: [Str] = ["-", "--", "?", "n/a", "na", "no", "none", "unknown", "yes"]
 
 fn read_earlier(row: Row) -> List<Id> {

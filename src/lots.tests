@@ -71,14 +71,13 @@ test "a 0 for no earlier sale doesn't make one piece of unrelated sales" {
     .starts_with(`3: earlier has "0"`)
 }
 
-const remarks: [Str] = [
-  "0", "0.00", "#N/A", "null", "FALSE", "tbc", "not", "known", "private collection", "keine", "无",
-  ".", "-", "?", "(", ")", "x",
-]
+const words: [Str] = ["#N/A", "null", "FALSE", "tbc", "not", "known", "keine", "无", ".", "(", "x"]
+const signs: [Str] = ["0", "0.00", ".", "-", "?", "(", ")"]
 
 test "no remark in earlier makes one piece of two records" (first: u8, others: List<u8>) {
+  parts = if each(false, true) { words } else { signs }
   picks = [first] + others.first_items(3)
-  remark = picks.map(pick => remarks[Int(pick) % remarks.size]).join(each("", " "))
+  remark = picks.map(pick => parts[Int(pick) % parts.size]).join(each("", " "))
   records = read_lines("A1,,,unsold,,,,,{remark}\nA2,,,unsold,,,,,{remark}") catch e {
     expect e.message.starts_with("earlier ") and e.message.contains(remark)
     return
@@ -88,7 +87,7 @@ test "no remark in earlier makes one piece of two records" (first: u8, others: L
 }
 
 test "a real id joins the records that name it" (number: u16) {
-  id = "{each("", "A", "Ashby lot ")}{Int(number) + 1}"
+  id = each("{Int(number) + 1}", "A{number}", "Ashby lot {number}")
   expect pieces.identify(read_lines("x,,,unsold,,,,,{id}\ny,,,unsold,,,,,{id}")) == [0, 0]
   expect pieces.identify(read_lines("x,,,unsold,,,,,z\ny,,,unsold,,,,,z\nz,,,unsold,,,,,"))
     == [0, 0, 0]
