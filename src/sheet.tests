@@ -25,3 +25,7 @@ test "a missing column is a mistake" {
 test "an unquoted comma in an amount is a mistake, and doesn't shift the cells" {
   expect rows("a,b\n1,2\n12,500,3\n", ["a", "b"]) fails Mistake { line: 3, .. }
 }
+
+test "two columns of notes may have the same heading" {
+  expect rows("a,Notes,notes\n1,x,y\n", ["a"]).map(row => Text(row.text("a"))) == ["1"]
+}
