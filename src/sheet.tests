@@ -29,3 +29,16 @@ test "an unquoted comma in an amount is a mistake, and doesn't shift the cells" 
 test "two columns of notes may have the same heading" {
   expect rows("a,Notes,notes\n1,x,y\n", ["a"]).map(row => Text(row.text("a"))) == ["1"]
 }
+
+test "a header is accepted exactly when it has each wanted column once" {
+  var header = List<Text>()
+  for _ in 0..4 { header.push(each("a", "A", "b", "notes", " ")) }
+  text = "{header.join(",")}\n0,1,2,3\n"
+  names = header.map(name => name.lower_ascii())
+  if names.count(name => name == "a") == 1 and names.count(name => name == "b") == 1 {
+    [row] = rows(text, ["a", "b"]) else panic("there should be one row")
+    expect row.text("a").to_int() == names.find("a") and row.text("b").to_int() == names.find("b")
+  } else {
+    expect rows(text, ["a", "b"]) fails Mistake { line: 1, .. }
+  }
+}
