@@ -17,24 +17,29 @@ pub fn each_row(text: Str, columns: [Str], handle: fn(Row) fails Mistake) {
   }
 }
 
+// This doesn't use csv.named_reader, which refuses a repeated heading even if it isn't wanted.
 fn read_rows(text: Str, columns: [Str], handle: fn(Row) fails Mistake) {
-  var reader = csv.named_reader(text, csv.guess_separator(text))
-  reader.rename_columns(name => spelling.key(name))
-  for column in columns {
-    if not reader.names.has(column) {
-      fail Mistake { line: reader.line, message: "the header has no column named \"{column}\"" }
-    }
-  }
-
+  var reader = csv.reader(text, csv.guess_separator(text))
+  header: List<Text> = if reader.next() { reader.row.map(name => spelling.key(name)) } else { [] }
+  positions = columns.map(column => find_column(header, column, reader.line))
   while reader.next() {
-    var cells = Map<Text, Text>()
-    for column in columns {
-      cell = reader.get(column) else panic("the header has every column")
-      cells[column] = spelling.tidy(cell)
+    if reader.row.size != header.size {
+      fail csv.ParseError { line: reader.line, kind: :wrong_cell_count }
     }
 
+    var cells = Map<Text, Text>()
+    for i, column in columns { cells[column] = spelling.tidy(reader.row[positions[i]]) }
     if cells.any((_, cell) => not cell.is_empty()) { handle(Row { line: reader.line, cells }) }
   }
+}
+
+fn find_column(header: [Text], column: Str, line: Int) -> Size {
+  if header.count(name => name == column) > 1 {
+    fail Mistake { line, message: "the header has more than one column named \"{column}\"" }
+  }
+
+  header.find(column)
+    else fail Mistake { line, message: "the header has no column named \"{column}\"" }
 }
 
 // Returns the cell's words, with one space between them.
