@@ -92,3 +92,8 @@ test "a real id joins the records that name it" (number: u16) {
   expect pieces.identify(read_lines("x,,,unsold,,,,,z\ny,,,unsold,,,,,z\nz,,,unsold,,,,,"))
     == [0, 0, 0]
 }
+
+test "ditto marks don't hide a record" {
+  expect mistake_in("A1,2026-03-05,\",sold,5,GBP,total,,\nA2,2026-03-06,\",sold,900,GBP,total,,")
+    .starts_with("2: a quote")
+}
