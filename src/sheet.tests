@@ -42,3 +42,30 @@ test "a header is accepted exactly when it has each wanted column once" {
     expect rows(text, ["a", "b"]) fails Mistake { line: 1, .. }
   }
 }
+
+const realistic_rows: [Str] = [
+  "A1,2026-03-05,Ashby,sold,5,GBP,total,A0,Oak chest",
+  "A1,,,withdrawn,,,,,",
+  "Ashby,gbp,,0,25,from its website",
+  "2026-03-02,GBP,USD,1.3,from the bank",
+]
+
+test "wherever two stray quotes are, every row is read or the file is refused" {
+  cells = realistic_rows[each(0..4)].split(',').map(cell => Text(cell))
+  separator = each(",", "\t")
+  header = List.filled_by(cells.size, at => "c{at}")
+  var upper = copy cells, lower = copy cells
+  (opening, closing) = each(("\"", "\""), ("\"Oak", "36\""))
+  upper[each(0..cells.size)] = opening
+  lower[each(0..cells.size)] = closing
+  lines: List<List<Text>> = if each(false, true) { [upper, lower] } else { [upper, cells, lower] }
+  text = ([header] + lines).map(line => line.join(separator)).join(each("\n", "\r\n\r\n"))
+  found = rows(text, header.map(name => name[..])) catch _ { return }
+  expect found.size == lines.size
+}
+
+test "a description may have line breaks, and any number of commas" {
+  description = "Bureau{", oak".repeat(each(0..6))}\nEnglish{", 1725".repeat(each(0..6))}"
+  cell = "\"{description}\""
+  expect rows("a,b,c\n{each("{cell},1,2", "1,{cell},2", "1,2,{cell}")}", ["a"]).size == 1
+}
