@@ -27,7 +27,9 @@
   characters and the style of an apostrophe or a dash don't matter either, but accents do. Two
   records can't share an id.
 - `passed` and `bought in` mean `unsold`. An unsold lot is treated as a withdrawn one is.
-- Cells may be separated by semicolons or tabs, but a decimal mark is always a point.
+- Cells may be separated by semicolons, tabs or bars, but a decimal mark is always a point.
+- A quoted cell may have line breaks. But if it also has a row's worth of separators, mostly with no
+  space after them, it's a mistake, since stray quotes have probably hidden a row in it.
 - Amounts have at most two decimal places, in every currency. Percentages have four, and rates 12.
 - The premium is worked out in the sale's currency and rounded to the cent, and then the total is
   converted and rounded again. A half rounds up.

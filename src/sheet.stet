@@ -19,7 +19,8 @@ pub fn each_row(text: Str, columns: [Str], handle: fn(Row) fails Mistake) {
 
 // This doesn't use csv.named_reader, which refuses a repeated heading even if it isn't wanted.
 fn read_rows(text: Str, columns: [Str], handle: fn(Row) fails Mistake) {
-  var reader = csv.reader(text, csv.guess_separator(text))
+  separator = csv.guess_separator(text)
+  var reader = csv.reader(text, separator)
   header: List<Text> = if reader.next() { reader.row.map(name => spelling.key(name)) } else { [] }
   positions = columns.map(column => find_column(header, column, reader.line))
   while reader.next() {
@@ -27,10 +28,22 @@ fn read_rows(text: Str, columns: [Str], handle: fn(Row) fails Mistake) {
       fail csv.ParseError { line: reader.line, kind: :wrong_cell_count }
     }
 
+    if reader.row.any(cell => hides_a_row(cell, separator, header.size)) {
+      fail Mistake { line: reader.line, message: "a quote isn't closed until a later row" }
+    }
+
     var cells = Map<Text, Text>()
     for i, column in columns { cells[column] = spelling.tidy(reader.row[positions[i]]) }
     if cells.any((_, cell) => not cell.is_empty()) { handle(Row { line: reader.line, cells }) }
   }
+}
+
+// Two stray quotes, such as ditto marks, make one cell of all that's between them. That has a line
+// break and a row's worth of separators. So may a description, but there a space follows most.
+fn hides_a_row(cell: Str, separator: csv.Separator, row_size: Size) -> Bool {
+  if not cell.has('\n') { return false }
+  parts = cell.split(separator).list()
+  parts.size >= row_size and 2 * parts.count(part => part.starts_with(" ")) < parts.size
 }
 
 fn find_column(header: [Text], column: Str, line: Int) -> Size {
