@@ -78,12 +78,8 @@ test "no remark in earlier makes one piece of two records" (first: u8, others: L
   parts = if each(false, true) { words } else { signs }
   picks = [first] + others.first_items(3)
   remark = picks.map(pick => parts[Int(pick) % parts.size]).join(each("", " "))
-  records = read_lines("A1,,,unsold,,,,,{remark}\nA2,,,unsold,,,,,{remark}") catch e {
-    expect e.message.starts_with("earlier ") and e.message.contains(remark)
-    return
-  }
-
-  expect Set.of(pieces.identify(records)).size == 2
+  mistake = mistake_in("A1,,,unsold,,,,,{remark}\nA2,,,unsold,,,,,{remark}")
+  expect mistake.contains(": earlier ") and mistake.contains("\"{remark}\"")
 }
 
 test "a real id joins the records that name it" (number: u16) {

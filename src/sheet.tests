@@ -50,7 +50,7 @@ const realistic_rows: [Str] = [
   "2026-03-02,GBP,USD,1.3,from the bank",
 ]
 
-test "wherever two stray quotes are, every row is read or the file is refused" {
+test "stray quotes on two rows are a mistake, wherever they are" {
   cells = realistic_rows[each(0..4)].split(',').map(cell => Text(cell))
   separator = each(",", "\t")
   header = List.filled_by(cells.size, at => "c{at}")
@@ -60,8 +60,7 @@ test "wherever two stray quotes are, every row is read or the file is refused" {
   lower[each(0..cells.size)] = closing
   lines: List<List<Text>> = if each(false, true) { [upper, lower] } else { [upper, cells, lower] }
   text = ([header] + lines).map(line => line.join(separator)).join(each("\n", "\r\n\r\n"))
-  found = rows(text, header.map(name => name[..])) catch _ { return }
-  expect found.size == lines.size
+  expect rows(text, header.map(name => name[..])) fails Mistake { .. }
 }
 
 test "a description may have line breaks, and any number of commas" {
