@@ -62,3 +62,7 @@ test "a sale's own references don't make it earlier, even by way of a withdrawn 
 test "within one day, the ids decide between sales that lead to each other" {
   expect latest([sold("a", 1, "w"), sold("b", 1, "w"), withdrawn("w", "a b")]) == "b"
 }
+
+test "a reference that the dates overrule doesn't settle a tie" {
+  expect latest([sold("a", 5, "b"), sold("b", 5), sold("c", 1, "a")]) == "a"
+}
