@@ -160,3 +160,23 @@ test "the order of the rows changes nothing" (generated: List<Entry>, seed: u64)
   rng.shuffle(edit shuffled)
   expect findings(shuffled) == findings(lines)
 }
+
+test "a sale doesn't count if one on its day calls it earlier, unless they run in a circle" {
+  var entries = each_trio()
+  entries[each(0..3)].day = each(1..=3)
+  expect_as_modeled(entries)
+
+  // Each pair is of two sales on one day, the first of which leads to the second.
+  var pairs = List<(Int, Int)>()
+  for at, entry in entries {
+    for k in model.spread(entries, at, false) {
+      if k != at and entry.is_sold() and entries[k].is_sold() and entries[k].day == entry.day {
+        pairs.push((at, k))
+      }
+    }
+  }
+
+  if pairs.any(((later, earlier)) => pairs.has((earlier, later))) { return }
+  paragraphs = report_on(lines_for(entries))
+  for (_, earlier) in pairs { expect not paragraphs[earlier + 1].contains("Counted at") }
+}
