@@ -40,7 +40,7 @@
 - A placeholder in `earlier`, such as `n/a` or `-`, is a mistake, since as an id it would join
   unrelated records. So is anything that two records have there, such as `0` or `not known`, unless
   it's a record's id or is numbered, as `12`, `A12` and `A0` are.
-- Dates decide which sale is latest, even against a reference. Within one day, a sale that no other
-  sale's references lead to comes later, and after that the id that sorts last.
+- Dates decide which sale is latest, even against a reference. Among the sales on a piece's last
+  day, one that no other's references lead to comes later, and after that the id that sorts last.
 - A reference to a missing id, to the record itself or to a later sale gets a caution.
 - Sale dates aren't compared with today's, so the same files always give the same report.

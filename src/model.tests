@@ -156,12 +156,13 @@ pub fn spread(entries: [Entry], start: Int, both_ways: Bool) -> Set<Int> {
   found
 }
 
-// NOTES.md: "Within one day, a sale that no other sale's references lead to comes later, and after
-// that the id that sorts last."
+// NOTES.md: "Among the sales on a piece's last day, one that no other's references lead to comes
+// later, and after that the id that sorts last."
 fn latest_sale(entries: [Entry], at: Int) -> Int {
   sales = spread(entries, at, true).keys().filter(k => k < entries.size and entries[k].is_sold())
   latest = sales.max_by(k => {
-    is_led_to = sales.any(other => other != k and spread(entries, other, false).has(k))
+    rivals = sales.filter(other => other != k and entries[other].day == entries[k].day)
+    is_led_to = rivals.any(other => spread(entries, other, false).has(k))
     (entries[k].day, not is_led_to, id(k))
   })
 

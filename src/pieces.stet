@@ -2,6 +2,7 @@
 part proofs/pieces
 
 import graph { UnionFind }
+import time { Date }
 import ./chains { are_one_piece, has_chain }
 import ./lots { Id, Lot, have_distinct_ids }
 
@@ -59,17 +60,26 @@ pub fn identify(records: [Lot]) -> List<Size> {
   pieces.labels(records.size)
 }
 
-// True if the references of some other sale lead to this record.
+// True if this is a sale, and its piece has none with a later date.
+pub spec fn is_on_last_day(records: [Lot], lot: Lot) -> Bool {
+  lot.outcome is :sold(sale) and every other in records {
+    if other.outcome is :sold(rival) and are_one_piece(records, lot, other) {
+      rival.date <= sale.date
+    }
+  }
+}
+
+// True if this sale is on its piece's last day, and the references of another on it lead here.
 pub spec fn is_led_to(records: [Lot], lot: Lot) -> Bool {
-  any other in records {
-    other.outcome is :sold(_)
+  is_on_last_day(records, lot) and any other in records {
+    is_on_last_day(records, other)
       and other.id.key != lot.id.key
       and has_chain(records, :one_way, other.id.key, lot.id.key)
   }
 }
 
-// Dates decide. Within one day, a sale that no other sale's references lead to comes later, and
-// after that the id that sorts last.
+// Dates decide. Among the sales on a piece's last day, one that no other's references lead to comes
+// later, and after that the id that sorts last.
 pub spec fn comes_later(records: [Lot], a: Lot, b: Lot) -> Bool {
   :sold(sale) = a.outcome else return false
   :sold(other) = b.outcome else return true
@@ -114,7 +124,7 @@ pub fn latest_sales(records: [Lot]) -> List<Size?> {
   }
 
   pieces = identify(records)
-  is_earlier = named_as_earlier(records)
+  is_earlier = named_as_earlier(records, on_last_day(records, pieces))
   var latest = Map<Size, Size>()
   for i, lot in records {
     invariant every piece, k in latest {
@@ -152,6 +162,39 @@ pub fn latest_sales(records: [Lot]) -> List<Size?> {
   pieces.map(piece => latest.get(piece))
 }
 
+// Returns a flag for each record, which is set for the sales that dates alone can't rule out.
+fn on_last_day(records: [Lot], pieces: [Size]) -> List<Bool> {
+  proved require pieces.size == records.size and every i, a in records {
+    every j, b in records { (pieces[i] == pieces[j]) == are_one_piece(records, a, b) }
+  }
+
+  claim result.size == records.size
+  claim every i, lot in records { result[i] == is_on_last_day(records, lot) }
+
+  var last_days = Map<Size, Date>()
+  for i, lot in records {
+    invariant every j in 0..i {
+      if records[j].outcome is :sold(seen) {
+        last_days.get(pieces[j]) is some(day) and seen.date <= day
+      }
+    }
+
+    invariant every piece, day in last_days {
+      any j in 0..i {
+        pieces[j] == piece and records[j].outcome is :sold(seen) and seen.date == day
+      }
+    }
+
+    sale = lot.sale() else continue
+    if last_days.get(pieces[i]) is some(day) and sale.date <= day { continue }
+    last_days[pieces[i]] = sale.date
+  }
+
+  List.filled_by(records.size, i => {
+    records[i].outcome is :sold(sale) and last_days.get(pieces[i]) == sale.date
+  })
+}
+
 // Returns the position of each record, by the key of its id.
 pub fn positions(records: [Lot]) -> Map<Text, Size> {
   claim every key, at in result { at < records.size and records[at].id.key == key }
@@ -162,7 +205,7 @@ pub fn positions(records: [Lot]) -> Map<Text, Size> {
   found
 }
 
-// The sales whose references lead to a record. Every sale counts as leading to itself.
+// The sales on a last day whose references lead to a record. Each counts as leading to itself.
 type Sources = no_sale | one_sale(Size) | several_sales
 
 fn Sources.merged(self, other: Sources) -> Sources {
@@ -170,18 +213,19 @@ fn Sources.merged(self, other: Sources) -> Sources {
   if other is :no_sale or other == self { self } else { :several_sales }
 }
 
-// Returns a flag for each record. A sale's is set if another sale's references lead to it. Its own
-// don't count, though they may come back to it through a withdrawn lot.
-fn named_as_earlier(records: [Lot]) -> List<Bool> {
+// Returns a flag for each record. That of a sale on its piece's last day is set if another such
+// sale's references lead to it. Its own don't count, though they may come back to it.
+fn named_as_earlier(records: [Lot], is_last_day: [Bool]) -> List<Bool> {
+  proved require is_last_day.size == records.size
+    and every i, lot in records { is_last_day[i] == is_on_last_day(records, lot) }
+
   claim result.size == records.size
   claim if have_distinct_ids(records) {
-    every i, lot in records {
-      if lot.outcome is :sold(_) { result[i] == is_led_to(records, lot) }
-    }
+    every i, lot in records { result[i] == is_led_to(records, lot) }
   }
 
   by_key = positions(records)
-  var sources = List.filled_by(records.size, i => own_source(records[i], i))
+  var sources = List.filled_by(records.size, i => own_source(is_last_day[i], i))
   var pending = List.filled_by(records.size, i => Size(i))
   proof starts_sound(records, sources)
 
@@ -212,15 +256,15 @@ fn named_as_earlier(records: [Lot]) -> List<Bool> {
 
   prove if have_distinct_ids(records) {
     every i, lot in records {
-      if lot.outcome is :sold(_) { (sources[i] is :several_sales) == is_led_to(records, lot) }
+      if is_on_last_day(records, lot) { (sources[i] is :several_sales) == is_led_to(records, lot) }
     }
   } by {
     sources_are_exact(records, sources, by_key)
   }
 
-  sources.map(found => found is :several_sales)
+  List.filled_by(records.size, i => is_last_day[i] and sources[i] is :several_sales)
 }
 
-fn own_source(lot: Lot, at: Size) -> Sources {
-  if lot.outcome is :sold(_) { :one_sale(at) } else { :no_sale }
+fn own_source(is_last_day: Bool, at: Size) -> Sources {
+  if is_last_day { :one_sale(at) } else { :no_sale }
 }

@@ -95,7 +95,7 @@ spec fn Sources.includes(self, sale: Int) -> Bool {
 
 spec fn sale_leads_to(records: [Lot], sale: Int, key: Str) -> Bool {
   0 <= sale < records.size
-    and records[sale].outcome is :sold(_)
+    and is_on_last_day(records, records[sale])
     and has_chain(records, :one_way, records[sale].id.key, key)
 }
 
@@ -115,7 +115,7 @@ spec fn Sources.lead_to(self, records: [Lot], key: Str) -> Bool {
 spec fn are_sound(records: [Lot], sources: [Sources]) -> Bool {
   sources.size == records.size and every i, lot in records {
     sources[i].lead_to(records, lot.id.key)
-      and if lot.outcome is :sold(_) { sources[i].includes(i) }
+      and if is_on_last_day(records, lot) { sources[i].includes(i) }
   }
 }
 
@@ -133,7 +133,7 @@ spec fn is_passed_on(sources: [Sources], by_key: Map<Text, Size>, at: Int, ids: 
 
 proof fn starts_sound(records: [Lot], sources: [Sources]) {
   require sources.size == records.size
-  require every i, lot in records { sources[i] == own_source(lot, i) }
+  require every i, lot in records { sources[i] == own_source(is_on_last_day(records, lot), i) }
 
   claim are_sound(records, sources)
 
@@ -163,7 +163,7 @@ proof fn sources_are_exact(records: [Lot], sources: [Sources], by_key: Map<Text,
   require every i, lot in records { is_passed_on(sources, by_key, i, lot.earlier) }
 
   claim every i, lot in records {
-    if lot.outcome is :sold(_) { (sources[i] is :several_sales) == is_led_to(records, lot) }
+    if is_on_last_day(records, lot) { (sources[i] is :several_sales) == is_led_to(records, lot) }
   }
 
   prove every sale in 0..records.size {

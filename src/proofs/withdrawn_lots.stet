@@ -17,6 +17,10 @@ proof fn same_latest_sales(a: [Lot], b: [Lot]) {
     if lot.outcome is :sold(_) { sales(a).has(lot) and a.has(lot) }
   }
 
+  prove every lot in sales(a) {
+    pieces.is_on_last_day(a, lot) == pieces.is_on_last_day(b, lot)
+  }
+
   prove every lot in sales(a) { pieces.is_led_to(a, lot) == pieces.is_led_to(b, lot) }
 }
 
