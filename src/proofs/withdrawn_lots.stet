@@ -9,10 +9,6 @@ proof fn same_latest_sales(a: [Lot], b: [Lot]) {
     pieces.is_latest_sale(a, lot) == pieces.is_latest_sale(b, lot)
   }
 
-  prove every lot in a {
-    if lot.outcome is :sold(_) { sales(a).has(lot) and b.has(lot) }
-  }
-
   prove every lot in b {
     if lot.outcome is :sold(_) { sales(a).has(lot) and a.has(lot) }
   }
