@@ -46,3 +46,8 @@ test "a reference that looks like a slip is pointed out" {
   expect after_five_sales("x,2025-02-01,A,sold,100,USD,total,a,")
     == ["x calls a earlier, but it's dated later. The dates decide."]
 }
+
+test "a replaced sale isn't named for lacking a rate" {
+  expect after_five_sales("x,2025-01-01,A,sold,1,EUR,total,,\ny,2026-01-01,A,sold,100,USD,total,x,")
+    == []
+}

@@ -93,3 +93,7 @@ test "ditto marks don't hide a record" {
   expect mistake_in("A1,2026-03-05,\",sold,5,GBP,total,,\nA2,2026-03-06,\",sold,900,GBP,total,,")
     .starts_with("2: a quote")
 }
+
+test "a missing id needs no number if only one record names it" {
+  expect mistake_in("A1,,,unsold,,,,,{each("Hartley", "Hartley;hartley")}") == "no mistake"
+}

@@ -83,3 +83,14 @@ test "a reader that goes away ends the tool with 141" with scenarios {
     expect process.wait_for_exit(1m) == 141
   })
 }
+
+test "the range may be in a currency other than dollars" with scenarios {
+  with_tool(() => {
+    write_sales("a,2026-03-02,A,sold,130,USD,total,,\nb,2026-03-02,Ashby's,sold,100,GBP,hammer,,")
+    output = run_command("sales.csv -c GBP -p premiums.csv -r rates.csv").stdout
+    expect output.starts_with("Value range: GBP 100.00 to 126.00, with buyer's premium\n")
+    expect output.contains("Median:      GBP 113.00\n")
+    expect output.contains("Counted at GBP 100.00, within the range.\n")
+    expect output.contains("USD 130.00 = GBP 100.00, at 1.3 USD per GBP (2026-03-02)\n")
+  })
+}

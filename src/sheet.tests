@@ -68,3 +68,7 @@ test "a description may have line breaks, and any number of commas" {
   cell = "\"{description}\""
   expect rows("a,b,c\n{each("{cell},1,2", "1,{cell},2", "1,2,{cell}")}", ["a"]).size == 1
 }
+
+test "a row with too few cells is a mistake" {
+  expect rows("a,b\n1,2\n3\n", ["a", "b"]) fails Mistake { line: 3, .. }
+}
