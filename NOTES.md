@@ -7,6 +7,15 @@
   the chain, since otherwise one piece would count twice. So it does if the lot itself refers to
   both sales, and a chain through it can also say which of two sales on one day came later. Nothing
   else about the lot matters.
+- **Should a reference to a missing id stop the run?** It gets a caution, since the earlier sale may
+  just not have been gathered. But a typing slip, or `A1 A2` for `A1;A2`, then lets a piece count
+  twice, and a remark with a number in it, such as `-1`, joins the records that share it. Stopping
+  would rule those out, but every earlier sale would need a record.
+- **Should a tie that only the ids can settle get a caution?** If a piece sold twice on one day, and
+  the references don't say which was later, or run in a circle, the id that sorts last counts, so
+  `9` beats `10`. The report calls it the latest sale, and doesn't say that this was a choice.
+- **Should a sale that converts to less than half a cent count?** It does, at 0.00, so a range can
+  start at 0.00. It's probably a slip in the price or the rate, and could be left out as a gap.
 - **Should old prices be adjusted for inflation?** The spec names only fees and currencies, so they
   aren't. Nor are sales tax and other charges added.
 
@@ -36,6 +45,7 @@
 - Rates aren't combined through a third currency. If a day has a rate in each direction, the one
   from the sale's currency is used. Two different rates for one day and direction are a mistake.
 - A sale's price of 0 is a mistake, since databases use it for a price that they don't know.
+- A blank `above` is 0.
 - A premium below 1% needs a `%`, since 0.25 may be a spreadsheet's way of saving 25%.
 - A placeholder in `earlier`, such as `n/a` or `-`, is a mistake, since as an id it would join
   unrelated records. So is anything that two records have there, such as `0` or `not known`, unless
@@ -43,4 +53,5 @@
 - Dates decide which sale is latest, even against a reference. Among the sales on a piece's last
   day, one that no other's references lead to comes later, and after that the id that sorts last.
 - A reference to a missing id, to the record itself or to a later sale gets a caution.
+- If an option is given twice, only the last is used, so two files of rates aren't combined.
 - Sale dates aren't compared with today's, so the same files always give the same report.

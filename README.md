@@ -20,7 +20,7 @@ That prints [example/report.txt](example/report.txt), which includes:
       GBP 15,000.00 = USD 19,500.00, at 1.3 USD per GBP (2026-03-02)
 
 It exits with 0 if there's a range, 1 if no sale could be counted, 2 for a mistake in a file or an
-option, and 3 if the report couldn't be written.
+option, and 3 if the report couldn't be written, or 141 if that's because a pipe was closed.
 
 ## The files
 Each is a UTF-8 CSV file whose header has all of the columns below, in any order. Other columns are
