@@ -1,23 +1,11 @@
 # Notes
 
 ## Open questions
-- **May a withdrawn lot connect two sales?** The spec says that withdrawn lots never affect the
-  range, and also that a piece counts once, however long its chain of references. If a sale refers
-  to a withdrawn lot, which refers to an earlier sale, the two rules pull apart. The program follows
-  the chain, since otherwise one piece would count twice. So it does if the lot itself refers to
-  both sales, and a chain through it can also say which of two sales on one day came later. Nothing
-  else about the lot matters.
-- **Should a reference to a missing id stop the run?** It gets a caution, since the earlier sale may
-  just not have been gathered. But a typing slip, or `A1 A2` for `A1;A2`, then lets a piece count
-  twice, and a remark with a number in it, such as `-1`, joins the records that share it. Stopping
-  would rule those out, but every earlier sale would need a record.
 - **Should a tie that only the ids can settle get a caution?** If a piece sold twice on one day, and
   the references don't say which was later, or run in a circle, the id that sorts last counts, so
   `9` beats `10`. The report calls it the latest sale, and doesn't say that this was a choice.
 - **Should a sale that converts to less than half a cent count?** It does, at 0.00, so a range can
   start at 0.00. It's probably a slip in the price or the rate, and could be left out as a gap.
-- **Should old prices be adjusted for inflation?** The spec names only fees and currencies, so they
-  aren't. Nor are sales tax and other charges added.
 
 ## Rules that must always hold
 1. Every price in my range includes the buyer's premium exactly once.
@@ -52,6 +40,11 @@
   it's a record's id or is numbered, as `12`, `A12` and `A0` are.
 - Dates decide which sale is latest, even against a reference. Among the sales on a piece's last
   day, one that no other's references lead to comes later, and after that the id that sorts last.
-- A reference to a missing id, to the record itself or to a later sale gets a caution.
+- A withdrawn lot may connect two sales, since otherwise one piece would count twice. So it does if
+  the lot itself refers to both, and a chain through it can also say which of two sales on one day
+  came later. Nothing else about the lot matters.
+- A reference to a missing id, to the record itself or to a later sale gets a caution, and doesn't
+  by itself stop the run.
+- Tax and other charges aren't added, and prices aren't adjusted for inflation.
 - If an option is given twice, only the last is used, so two files of rates aren't combined.
 - Sale dates aren't compared with today's, so the same files always give the same report.
