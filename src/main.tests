@@ -94,3 +94,23 @@ test "the range may be in a currency other than dollars" with scenarios {
     expect output.contains("USD 130.00 = GBP 100.00, at 1.3 USD per GBP (2026-03-02)\n")
   })
 }
+
+test "ids with no semicolon between them don't count a piece three times" with scenarios {
+  with_tool(() => {
+    write_sales("""
+      A1,2020-01-01,Hale,sold,100,USD,total,,Oak chest
+      A2,2021-01-01,Hale,sold,200,USD,total,,Oak coffer
+      A3,2022-01-01,Hale,sold,900,USD,total,A1 A2,Carved chest
+      """)
+    expect run_command("sales.csv --currency USD")
+      == refused(`sales.csv, line 4: earlier has "A1 A2", but ids are separated by semicolons`)
+
+    write_sales("""
+      A3,2022-01-01,Hale,sold,900,USD,total,see a1/A2,Carved chest
+      A1,2020-01-01,Hale,sold,100,USD,total,,Oak chest
+      A2,,,withdrawn,200,,,,Oak coffer
+      """)
+    expect run_command("sales.csv --currency USD")
+      == refused(`sales.csv, line 2: earlier has "see a1/A2", but ids are separated by semicolons`)
+  })
+}
