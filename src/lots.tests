@@ -97,3 +97,54 @@ test "ditto marks don't hide a record" {
 test "a missing id needs no number if only one record names it" {
   expect mistake_in("A1,,,unsold,,,,,{each("Hartley", "Hartley;hartley")}") == "no mistake"
 }
+
+// A word in an entry, and the record whose id it is. The entry itself is in the record `own`.
+table Word | typed: Str           | record: Str {
+  plain    | "A1"                 | "A1"
+  lower    | "a1"                 | "A1"
+  pasted   | "B\u{2011}\u{200b}2" | "B-2"
+  lettered | "OAK"                | "oak"
+  own      | "own"                | "own"
+  longer   | "A11"                | ""
+  joined   | "A1-oak"             | ""
+  remark   | "see"                | ""
+}
+
+table Joint | typed: Str {
+  space     | " "
+  wide      | "\u{a0} "
+  slash     | "/"
+  ampersand | "&"
+  plus      | "+"
+  spaced    | " & "
+}
+
+test "an entry is refused exactly when it runs several records' ids together" (
+  first: Word,
+  drawn: List<(Joint, Word)>,
+  row: u8,
+) {
+  others = drawn.first_items(3)
+  entry = first.typed + others.map(((joint, word)) => joint.typed + word.typed).join("")
+  named = Set.of(([first] + others.map(((_, word)) => word)).filter_map(word => {
+    if word.record.is_empty() { none } else { word.record }
+  }))
+
+  var lines: List<Text> = [
+    "A1,2026-03-05,A,sold,5,GBP,total,,", "B-2,,,withdrawn,,,,,", "oak,,,unsold,,,,,",
+  ]
+  at = Int(row) % 4
+  lines.insert(at, "own,,,unsold,,,,,{each("", "A1;", "x9; ")}{entry}")
+  if named.size < 2 {
+    expect mistake_in(lines.join("\n")) == "no mistake"
+    return
+  }
+
+  shown = entry.replace("\u{a0}", "")
+  expect mistake_in(lines.join("\n"))
+    == "{at + 2}: earlier has \"{shown}\", but ids are separated by semicolons"
+
+  // It's no mistake if a record really has that id.
+  lines.push("{entry},,,unsold,,,,,")
+  expect mistake_in(lines.join("\n")) == "no mistake"
+}
