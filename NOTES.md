@@ -18,8 +18,8 @@
 
 ## Other rules
 - The first mistake in a file stops the run, with its line, and no range is printed. A set of tiers
-  with none at 0, and a remark that records share in `earlier`, are only found once the rest of the
-  file has been read.
+  with none at 0, and a shared remark or ids that run together in `earlier`, are only found once the
+  rest of the file has been read.
 - Ids, houses, statuses and headings match in any case. In ids, houses and headings, invisible
   characters and the style of an apostrophe or a dash don't matter either, but accents do. Two
   records can't share an id.

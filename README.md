@@ -55,6 +55,10 @@ ignored. Write dates as `2026-03-31`, currencies as `GBP`, and amounts as `12500
 - **Repeat sales.** Records are of one piece if any chain of references connects them, even through
   a withdrawn lot or an id that isn't in the file. Such an id needs a number in it, as in `Ashby 12`,
   to tell it from a remark such as `not known`.
+- **Slips in `earlier`.** An entry such as `A1 A2` is a mistake if it's no record's id, but two or
+  more of its words are the ids of different records. Spaces, `/`, `&` and `+` separate words. Other
+  slips only get a caution and don't link the records meant, so a piece can still count twice. That
+  goes for `see A1`, and for ids of several words, as in `Ashby 12 & Ashby 13`.
 - **Suspected resales.** Unlinked pieces whose descriptions have the same words both count, with a
   caution. Add a reference if they're the same piece.
 - **The range** is the middle half of the counted prices, widened to real prices. It passes over one

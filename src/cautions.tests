@@ -42,6 +42,8 @@ test "a matching description is suspected only between unlinked pieces that sold
 test "a reference that looks like a slip is pointed out" {
   expect after_five_sales("x,2026-02-01,A,sold,100,USD,total,aa,")
     == ["x refers to aa, which isn't in the file. Check its spelling."]
+  expect after_five_sales("x,2026-02-01,A,sold,100,USD,total,see a,")
+    == ["x refers to see a, which isn't in the file. Check its spelling."]
   expect after_five_sales("x,2026-02-01,A,sold,100,USD,total,X,") == ["x refers to itself."]
   expect after_five_sales("x,2025-02-01,A,sold,100,USD,total,a,")
     == ["x calls a earlier, but it's dated later. The dates decide."]

@@ -59,18 +59,25 @@ pub fn read(text: Str) -> List<Lot> {
     lots.push(Lot { id, earlier: read_earlier(row), description, outcome: read_outcome(row) })
   })
 
-  refuse_shared_remarks(lots, lines_by_id)
+  check_missing_ids(lots, lines_by_id)
   lots
 }
 
-// Records that name the same missing id are one piece, so a remark such as "not known" or "0" would
-// join all that have it. Remarks can't all be listed, so such an id has to have a number in it.
-fn refuse_shared_remarks(lots: [Lot], lines_by_id: Map<Text, Int>) {
+// Refuses the entries in `earlier` that are no record's id, and can't be taken for a missing one.
+fn check_missing_ids(lots: [Lot], lines_by_id: Map<Text, Int>) {
   var first_lines = Map<Text, Int>()
   for lot in lots {
     line = lines_by_id[lot.id.key]
     for id in lot.earlier {
-      if lines_by_id.has(id.key) or id.is_numbered() { continue }
+      if lines_by_id.has(id.key) { continue }
+      if id.names_several_records(lines_by_id) {
+        message = "earlier has \"{id.text}\", but ids are separated by semicolons"
+        fail Mistake { line, message }
+      }
+
+      // Records that name the same missing id are one piece, so a remark such as "not known" or "0"
+      // would join all that have it. Remarks can't all be listed, so such an id needs a number.
+      if id.is_numbered() { continue }
       first_line = first_lines.get_or_insert(id.key, line)
       if first_line == line { continue }
       message = "earlier has \"{id.text}\", as on line {first_line}, but no record has that id. "
@@ -78,6 +85,14 @@ fn refuse_shared_remarks(lots: [Lot], lines_by_id: Map<Text, Int>) {
       fail Mistake { line, message }
     }
   }
+}
+
+const word_separators = ascii_set(" /&+")
+
+// Taken as one id, "A1 A2" would link to neither record, and the piece would count three times.
+fn Id.names_several_records(self, lines_by_id: Map<Text, Int>) -> Bool {
+  lines = @text.split_in(word_separators).filter_map(word => lines_by_id.get(spelling.key(word)))
+  Set.of(lines).size > 1
 }
 
 // True of 12, A12 and A0, but not of a zero by itself, which is a way to say that there's none.

@@ -148,3 +148,10 @@ test "an entry is refused exactly when it runs several records' ids together" (
   lines.push("{entry},,,unsold,,,,,")
   expect mistake_in(lines.join("\n")) == "no mistake"
 }
+
+test "of ids that run together and a shared remark, the one on the earlier line is reported" {
+  records = "oak,,,unsold,,,,,tbc\nelm,,,unsold,,,,,"
+  expect mistake_in("{records}oak elm\nx,,,unsold,,,,,tbc;oak elm")
+    == `3: earlier has "oak elm", but ids are separated by semicolons`
+  expect mistake_in("{records}tbc\nx,,,unsold,,,,,oak elm").starts_with(`3: earlier has "tbc"`)
+}
