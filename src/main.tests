@@ -114,3 +114,16 @@ test "ids with no semicolon between them don't count a piece three times" with s
       == refused(`sales.csv, line 2: earlier has "see a1/A2", but ids are separated by semicolons`)
   })
 }
+
+test "a second file of rates doesn't silently replace the first" with scenarios {
+  with_tool(() => {
+    write_sales("""
+      A1,2020-01-01,Hale,sold,1000,GBP,total,,Oak chest
+      B1,2020-01-01,Hale,sold,1000,EUR,total,,Elm chest
+      """)
+    write_file("pounds.csv", "date,from,to,rate\n2020-01-01,GBP,USD,1.3")
+    write_file("euros.csv", "date,from,to,rate\n2020-01-01,EUR,USD,1.1")
+    expect run_command("sales.csv --currency USD -r pounds.csv --rates euros.csv")
+      == refused("--rates: can only be given once (see --help)")
+  })
+}
