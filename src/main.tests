@@ -127,3 +127,39 @@ test "a second file of rates doesn't silently replace the first" with scenarios 
       == refused("--rates: can only be given once (see --help)")
   })
 }
+
+table Spelling | rates: Str | premiums: Str {
+  long         | "--rates " | "--premiums "
+  long_joined  | "--rates=" | "--premiums="
+  short        | "-r "      | "-p "
+  short_joined | "-r"       | "-p"
+}
+
+type Spellings = List<Spelling> where it.size <= 2
+
+test "every file that's named is used, or else its option is refused" (
+  rates: (Spelling, Spellings),
+  premiums: (Spelling, Spellings),
+) with scenarios {
+  with_tool(() => {
+    var words: List<Text> = ["{rates.0.rates}rates.csv", "{premiums.0.premiums}premiums.csv"]
+    words.append(["sales.csv", "-c USD"])
+    words.append(rates.1.map(form => "{form.rates}rates.csv"))
+    words.append(premiums.1.map(form => "{form.premiums}premiums.csv"))
+    expect run_command(words.join(" "))
+      == if not premiums.1.is_empty() {
+        refused("--premiums: can only be given once (see --help)")
+      } else if not rates.1.is_empty() {
+        refused("--rates: can only be given once (see --help)")
+      } else {
+        CommandResult { stdout: example_report.utf8_lossy() }
+      }
+  })
+}
+
+test "an option that isn't a file may be given again, and the last counts" with scenarios {
+  with_tool(() => {
+    expect run_command("-c GBP --max-rate-age 0 {all_files} --max-rate-age 31")
+      == CommandResult { stdout: example_report.utf8_lossy() }
+  })
+}
