@@ -46,5 +46,5 @@
 - A reference to a missing id, to the record itself or to a later sale gets a caution, and doesn't
   by itself stop the run.
 - Tax and other charges aren't added, and prices aren't adjusted for inflation.
-- If an option is given twice, only the last is used, so two files of rates aren't combined.
+- If `--currency` or `--max-rate-age` is given twice, only the last is used.
 - Sale dates aren't compared with today's, so the same files always give the same report.

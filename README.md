@@ -25,7 +25,8 @@ option, and 3 if the report couldn't be written, or 141 if that's because a pipe
 ## The files
 Each is a UTF-8 CSV file whose header has all of the columns below, in any order. Other columns are
 ignored. Write dates as `2026-03-31`, currencies as `GBP`, and amounts as `12500.50` or
-`"12,500.50"`. Leave out `--premiums` or `--rates` if no sale needs them.
+`"12,500.50"`. Leave out `--premiums` or `--rates` if no sale needs them. Giving either more than
+once is a mistake, so keep all your rates in one file, and all your premiums in another.
 
 | Sales | |
 |-|-|

@@ -16,10 +16,13 @@ data Options {
   // a CSV file with id, date, house, status, price, currency, basis, earlier and description
   sales: cli.File,
   currency: Text,           // the currency of the range, such as USD
-  premiums: cli.File?,      // a CSV file with house, currency, since, above and percent
-  rates: cli.File?,         // a CSV file with date, from, to and rate
+  premiums: AtMostOneFile,  // a CSV file with house, currency, since, above and percent
+  rates: AtMostOneFile,     // a CSV file with date, from, to and rate
   max_rate_age: Size = 31,  // how many days before a sale its rate may be dated
 }
+
+// This is a List because cli would otherwise keep the last file, and drop the others unseen.
+type AtMostOneFile = List<cli.File> where it.size <= 1, "can only be given once"
 
 Options is cli.Cli {
   sales as "SALES",
@@ -43,8 +46,8 @@ fn load_footing(options: Options) -> Footing {
     else fail BadInput { message: "--currency should be a code such as USD" }
   Footing {
     currency,
-    premiums: if options.premiums is some(file) { load(file, premiums.read) } else { Premiums() },
-    rates: if options.rates is some(file) { load(file, rates.read) } else { Rates.of([]) },
+    premiums: if options.premiums is [file] { load(file, premiums.read) } else { Premiums() },
+    rates: if options.rates is [file] { load(file, rates.read) } else { Rates.of([]) },
     max_rate_age: options.max_rate_age,
   }
 }
@@ -53,8 +56,15 @@ fn complain(exit_code: u8, message: Str) -> u8 {
   io.report(exit_code, "comps: {system.unquoted_line(message)}")
 }
 
+// cli's help says that any List can be repeated, which isn't true of an AtMostOneFile.
+fn explain_usage(e: cli.Error) -> u8 {
+  if e.reason is not :help { return cli.report(e) }
+  for line in e.help { Console.print("{line}".replace(" (can be repeated)", "")) }
+  0
+}
+
 fn main() -> u8 {
-  options = cli.read<Options>("comps") catch e { return cli.report(e) }
+  options = cli.read<Options>("comps", prints_help: false) catch e { return explain_usage(e) }
   footing = load_footing(options) catch e { return complain(2, e.message) }
   records = load(options.sales, lots.read) catch e { return complain(2, e.message) }
   outcome = appraisal.appraise(records, footing)

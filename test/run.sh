@@ -44,3 +44,4 @@ fi
 
 expect_exit 0 "$PROGRAM" --help
 expect_text out usage
+if grep -q repeated out; then echo 'the help says that an option can be repeated'; exit 1; fi
