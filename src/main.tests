@@ -22,6 +22,8 @@ fn write_sales(lines: Str) {
   write_file("sales.csv", "id,date,house,status,price,currency,basis,earlier,description\n{lines}")
 }
 
+fn reported(lines: Str) -> CommandResult { CommandResult { stdout: "{lines}\n" } }
+
 fn refused(message: Str) -> CommandResult {
   CommandResult { exit_code: 2, stderr: "comps: {message}\n" }
 }
@@ -161,5 +163,40 @@ test "an option that isn't a file may be given again, and the last counts" with 
   with_tool(() => {
     expect run_command("-c GBP --max-rate-age 0 {all_files} --max-rate-age 31")
       == CommandResult { stdout: example_report.utf8_lossy() }
+  })
+}
+
+test "a caution says that a missing id has joined records" with scenarios {
+  with_tool(() => {
+    write_sales("""
+      A1,2020-01-01,Hale,sold,100,USD,total,-1,Oak chest
+      A2,2021-01-01,Hale,sold,200,USD,total,-1,Elm chest
+      A3,2022-01-01,Hale,sold,900,USD,total,-1,Pine chest
+      """)
+    expect run_command("sales.csv --currency USD") == reported("""
+      Value range: USD 900.00 to 900.00, with buyer's premium
+      Median:      USD 900.00
+      Counted:     1 of 3 records
+      Method:      from the lowest price to the highest
+
+      Cautions
+        - Fewer than five sales were counted, so the range is only a rough guide.
+        - A1 refers to -1, which isn't in the file. Check its spelling.
+        - A2 refers to -1, which isn't in the file. Check its spelling.
+        - A3 refers to -1, which isn't in the file. Check its spelling.
+        - A1, A2, A3 are treated as one piece, since each refers to -1, which isn't in the file.
+
+      A1  2020-01-01  Hale  Oak chest
+        Left out: the same piece's latest sale is A3, on 2022-01-01.
+        USD 100.00 already includes the premium.
+
+      A2  2021-01-01  Hale  Elm chest
+        Left out: the same piece's latest sale is A3, on 2022-01-01.
+        USD 200.00 already includes the premium.
+
+      A3  2022-01-01  Hale  Pine chest
+        Counted at USD 900.00, within the range.
+        USD 900.00 already includes the premium.
+      """)
   })
 }
