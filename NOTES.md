@@ -45,6 +45,10 @@
   came later. Nothing else about the lot matters.
 - A reference to a missing id, to the record itself or to a later sale gets a caution, and doesn't
   by itself stop the run.
+- The caution about a missing id that joins records lists each of them once, sold or not, in the
+  file's order, and spells the id as it first appears.
+- Cautions come in this order: the range, gaps, suspected resales, each doubtful reference, and
+  missing ids that join records, as those ids first appear.
 - Tax and other charges aren't added, and prices aren't adjusted for inflation.
 - If `--currency` or `--max-rate-age` is given twice, only the last is used.
 - Sale dates aren't compared with today's, so the same files always give the same report.

@@ -6,10 +6,12 @@ import ./lots { Lot }
 import ./pieces
 
 pub fn list(records: [Lot], outcome: Appraisal) -> List<Text> {
+  positions = pieces.positions(records)
   about_range(outcome)
     + about_unpriced(records, outcome)
     + about_suspected_resales(records)
-    + about_references(records)
+    + about_references(records, positions)
+    + about_shared_missing_ids(records, positions)
 }
 
 fn about_range(outcome: Appraisal) -> List<Text> {
@@ -68,8 +70,7 @@ fn wording(description: Str) -> List<Text> {
   spaced.words().map(word => Text(word)).sorted()
 }
 
-fn about_references(records: [Lot]) -> List<Text> {
-  positions = pieces.positions(records)
+fn about_references(records: [Lot], positions: Map<Text, Size>) -> List<Text> {
   var found = List<Text>()
   for lot in records {
     for id in lot.earlier {
@@ -88,4 +89,23 @@ fn about_references(records: [Lot]) -> List<Text> {
   }
 
   found
+}
+
+// An id with no record, as it's first spelled, and the records that name it.
+data MissingId { text: Str, named_by: List<Str> = [] }
+
+fn about_shared_missing_ids(records: [Lot], positions: Map<Text, Size>) -> List<Text> {
+  var by_key = Map<Text, MissingId>()
+  for lot in records {
+    for id in lot.earlier {
+      if positions.has(id.key) { continue }
+      edit missing = by_key.get_or_insert(id.key, MissingId { text: id.text })
+      if missing.named_by.last() != lot.id.text { missing.named_by.push(lot.id.text) }
+    }
+  }
+
+  by_key.values().filter(missing => missing.named_by.size > 1).map(missing => {
+    "{missing.named_by.join(", ")} are treated as one piece, since each refers to {missing.text}, "
+      + "which isn't in the file."
+  })
 }
