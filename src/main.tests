@@ -200,3 +200,92 @@ test "a caution says that a missing id has joined records" with scenarios {
       """)
   })
 }
+
+test "a caution says that only the ids chose the latest sale" with scenarios {
+  with_tool(() => {
+    write_sales("""
+      9,2020-01-01,Hale,sold,100,USD,total,Ashby 12,Oak chest
+      10,2020-01-01,Hale,sold,900,USD,total,ashby 12,Oak coffer
+      12,2021-01-01,Hale,sold,150,USD,total,Varenne 7,Elm chest
+      """)
+    expect run_command("sales.csv --currency USD") == reported("""
+      Value range: USD 100.00 to 150.00, with buyer's premium
+      Median:      USD 125.00
+      Counted:     2 of 3 records
+      Method:      from the lowest price to the highest
+
+      Cautions
+        - Fewer than five sales were counted, so the range is only a rough guide.
+        - 9 refers to Ashby 12, which isn't in the file. Check its spelling.
+        - 10 refers to ashby 12, which isn't in the file. Check its spelling.
+        - 12 refers to Varenne 7, which isn't in the file. Check its spelling.
+        - 9, 10 are treated as one piece, since each refers to Ashby 12, which isn't in the file.
+        - Same day: 9, 10 are sales of one piece on 2020-01-01, and the references don't say which was later. 9 is taken as the latest, by its id.
+
+      9  2020-01-01  Hale  Oak chest
+        Counted at USD 100.00, within the range.
+        USD 100.00 already includes the premium.
+
+      10  2020-01-01  Hale  Oak coffer
+        Left out: the same piece's latest sale is 9, on 2020-01-01.
+        USD 900.00 already includes the premium.
+
+      12  2021-01-01  Hale  Elm chest
+        Counted at USD 150.00, within the range.
+        USD 150.00 already includes the premium.
+      """)
+  })
+}
+
+test "ties come in the file's order, and leave out what references settle" with scenarios {
+  with_tool(() => {
+    write_sales("""
+      C2,2023-05-05,Hale,sold,600,USD,total,C1,Pine chest
+      A1,2023-05-05,Hale,sold,500,USD,total,A2,Oak chest
+      A2,2023-05-05,Hale,sold,400,USD,total,,Oak coffer
+      B1,2023-05-05,Hale,sold,700,USD,total,B3,Elm chest
+      B2,2023-05-05,Hale,sold,800,USD,total,B3,Elm coffer
+      B3,2023-05-05,Hale,sold,300,USD,total,,Elm box
+      C1,2023-05-05,Hale,sold,650,USD,total,C2,Pine coffer
+      """)
+    expect run_command("sales.csv --currency USD") == reported("""
+      Value range: USD 500.00 to 800.00, with buyer's premium
+      Median:      USD 600.00
+      Counted:     3 of 7 records
+      Method:      from the lowest price to the highest
+
+      Cautions
+        - Fewer than five sales were counted, so the range is only a rough guide.
+        - Same day: C2, C1 are sales of one piece on 2023-05-05, and the references don't say which was later. C2 is taken as the latest, by its id.
+        - Same day: B1, B2 are sales of one piece on 2023-05-05, and the references don't say which was later. B2 is taken as the latest, by its id.
+
+      C2  2023-05-05  Hale  Pine chest
+        Counted at USD 600.00, within the range.
+        USD 600.00 already includes the premium.
+
+      A1  2023-05-05  Hale  Oak chest
+        Counted at USD 500.00, within the range.
+        USD 500.00 already includes the premium.
+
+      A2  2023-05-05  Hale  Oak coffer
+        Left out: the same piece's latest sale is A1, on 2023-05-05.
+        USD 400.00 already includes the premium.
+
+      B1  2023-05-05  Hale  Elm chest
+        Left out: the same piece's latest sale is B2, on 2023-05-05.
+        USD 700.00 already includes the premium.
+
+      B2  2023-05-05  Hale  Elm coffer
+        Counted at USD 800.00, within the range.
+        USD 800.00 already includes the premium.
+
+      B3  2023-05-05  Hale  Elm box
+        Left out: the same piece's latest sale is B2, on 2023-05-05.
+        USD 300.00 already includes the premium.
+
+      C1  2023-05-05  Hale  Pine coffer
+        Left out: the same piece's latest sale is C2, on 2023-05-05.
+        USD 650.00 already includes the premium.
+      """)
+  })
+}
