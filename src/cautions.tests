@@ -94,3 +94,79 @@ test "every missing id that joins records is pointed out" (drawn: List<(Bool, Li
   expect found.size == slips + expected.size and found[slips..] == expected
   expect found[..slips].all(caution => caution.ends_with("Check its spelling."))
 }
+
+// A record on one of two days. It names others by their positions, and the last two are missing.
+data Offer { is_sold: Bool, is_priced: Bool, is_on_second_day: Bool, earlier: List<Position> }
+type Position = Int where 0 <= it <= 7
+
+const offer_ids: List<Text> = ["9", "10", "b2", "C1", "A3", "11", "m1", "m2"]
+
+fn Offer.date(self) -> Str {
+  if @is_on_second_day { "2026-01-02" } else { "2026-01-01" }
+}
+
+fn offer_records(offers: [Offer], ids: [Text]) -> List<Lot> {
+  lines = List.filled_by(offers.size, at => {
+    offer = offers[at]
+    status = if offer.is_sold { "sold" } else { "withdrawn" }
+    price = if offer.is_priced { "100" } else { "" }
+    earlier = offer.earlier.first_items(2).map(k => ids[k]).join(";")
+    "{ids[at]},{offer.date()},A,{status},{price},USD,total,{earlier},"
+  })
+
+  samples.records(lines.map(line => line[..]))
+}
+
+fn latest_sale_of(records: [Lot], at: Size) -> Size? {
+  match appraisal.appraise(records, samples.footing()).treatments[at] {
+    :counted(_) | :unpriced(_) => at
+    :resold(latest, _) => latest
+    :withdrawn(_) | :unsold(_) => none
+  }
+}
+
+// This doesn't restate the rule for ties. It finds the sales that another id would make the latest.
+fn expect_ties_are_told(offers: [Offer]) {
+  records = offer_records(offers, offer_ids)
+  var rivals_by_latest = Map<Size, List<Text>>()
+  for at in 0..offers.size {
+    latest = latest_sale_of(records, at) else continue
+    var ids = copy offer_ids
+    ids[at] = "z9"
+    if latest_sale_of(offer_records(offers, ids), at) == at {
+      rivals_by_latest.get_or_insert(latest, []).push(offer_ids[at])
+    }
+  }
+
+  rivals_by_latest.retain((_, rivals) => rivals.size > 1)
+  expected = rivals_by_latest.map((latest, rivals) => {
+    "Same day: {rivals.join(", ")} are sales of one piece on {offers[latest].date()}, and the "
+      + "references don't say which was later. {offer_ids[latest]} is taken as the latest, by its id."
+  })
+
+  found = list(records, appraisal.appraise(records, samples.footing()))
+  expect found.filter(caution => caution.starts_with("Same day")) == expected
+  expect found.last_items(expected.size) == expected
+}
+
+test "a caution comes exactly when other ids would change the latest sale" (drawn: List<Offer>) {
+  // Generated records are withdrawn too often to tie much.
+  offers = drawn.first_items(6)
+  expect_ties_are_told(offers)
+  expect_ties_are_told(offers.map(offer => Offer { ..offer, is_sold: true }))
+}
+
+test "so it does for three records on one day, however they refer to each other" {
+  var offers = List<Offer>()
+  for at in 0..3 {
+    var earlier = List<Position>()
+    for step in 1..3 {
+      if each(false, true) { earlier.push((at + step) % 3) }
+    }
+
+    is_sold = each(false, true)
+    offers.push(Offer { is_sold, is_priced: at == 1, is_on_second_day: false, earlier })
+  }
+
+  expect_ties_are_told(offers)
+}
