@@ -1,9 +1,6 @@
 # Notes
 
 ## Open questions
-- **Should a tie that only the ids can settle get a caution?** If a piece sold twice on one day, and
-  the references don't say which was later, or run in a circle, the id that sorts last counts, so
-  `9` beats `10`. The report calls it the latest sale, and doesn't say that this was a choice.
 - **Should a sale that converts to less than half a cent count?** It does, at 0.00, so a range can
   start at 0.00. It's probably a slip in the price or the rate, and could be left out as a gap.
 
@@ -15,6 +12,8 @@
    premium is ever guessed.
 5. The range never goes beyond what buyers really paid for the pieces that count.
 6. Every record is in the report, with what was done with it and why.
+7. Whenever only the ids decide which sale of a piece is the latest, a caution tells me.
+8. A caution never changes the range.
 
 ## Other rules
 - The first mistake in a file stops the run, with its line, and no range is printed. A set of tiers
@@ -40,6 +39,8 @@
   it's a record's id or is numbered, as `12`, `A12` and `A0` are.
 - Dates decide which sale is latest, even against a reference. Among the sales on a piece's last
   day, one that no other's references lead to comes later, and after that the id that sorts last.
+- The sales on that day that no other's references lead to are tied. If a circle leaves none, all of
+  the piece's sales on that day are. Two or more get a caution, priced or not, in the file's order.
 - A withdrawn lot may connect two sales, since otherwise one piece would count twice. So it does if
   the lot itself refers to both, and a chain through it can also say which of two sales on one day
   came later. Nothing else about the lot matters.
@@ -47,8 +48,8 @@
   by itself stop the run.
 - The caution about a missing id that joins records lists each of them once, sold or not, in the
   file's order, and spells the id as it first appears.
-- Cautions come in this order: the range, gaps, suspected resales, each doubtful reference, and
-  missing ids that join records, as those ids first appear.
+- Cautions come in this order: the range, gaps, suspected resales, each doubtful reference, missing
+  ids that join records, as those ids first appear, and ties, by each one's first tied sale.
 - Tax and other charges aren't added, and prices aren't adjusted for inflation.
 - If `--currency` or `--max-rate-age` is given twice, only the last is used.
 - Sale dates aren't compared with today's, so the same files always give the same report.

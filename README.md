@@ -56,6 +56,8 @@ once is a mistake, so keep all your rates in one file, and all your premiums in 
 - **Repeat sales.** Records are of one piece if any chain of references connects them, even through
   a withdrawn lot or an id that isn't in the file. Such an id needs a number in it, as in `Ashby 12`,
   to tell it from a remark such as `not known`, and a caution names the records that it joins.
+- **Sales on one day.** If the references don't say which of a piece's sales on its last day was
+  later, the id that sorts last as text is taken, so `9` beats `10`. A caution says so.
 - **Slips in `earlier`.** An entry such as `A1 A2` is a mistake if it's no record's id, but two or
   more of its words are the ids of different records. Spaces, `/`, `&` and `+` separate words. Other
   slips only get a caution and don't link the records meant, so a piece can still count twice. That

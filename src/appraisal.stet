@@ -90,7 +90,7 @@ pub fn appraise(records: [Lot], footing: Footing) -> Appraisal {
   claim every i, lot in records {
     (result.treatments[i] is :counted(_))
       == (lot.outcome is :sold(sale)
-        and pieces.latest_sales(records)[i] == i
+        and pieces.standings(records)[i].latest == i
         and pricing.restate(sale, footing) is :priced(_))
   }
 
@@ -101,8 +101,8 @@ pub fn appraise(records: [Lot], footing: Footing) -> Appraisal {
     }
   }
 
-  latest = pieces.latest_sales(records)
-  treatments = List.filled_by(records.size, i => treat(records[i], i, latest[i], footing))
+  standings = pieces.standings(records)
+  treatments = List.filled_by(records.size, i => treat(records[i], i, standings[i].latest, footing))
   Appraisal { treatments, range: estimate.of(treatments.filter_map(each => each.counted_total())) }
 }
 

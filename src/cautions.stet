@@ -3,15 +3,17 @@ import text_search
 import unicode
 import ./appraisal { Appraisal }
 import ./lots { Lot }
-import ./pieces
+import ./pieces { Standing }
 
 pub fn list(records: [Lot], outcome: Appraisal) -> List<Text> {
   positions = pieces.positions(records)
+  standings = pieces.standings(records)
   about_range(outcome)
     + about_unpriced(records, outcome)
-    + about_suspected_resales(records)
+    + about_suspected_resales(records, standings)
     + about_references(records, positions)
     + about_shared_missing_ids(records, positions)
+    + about_ties(records, standings)
 }
 
 fn about_range(outcome: Appraisal) -> List<Text> {
@@ -42,13 +44,11 @@ fn about_unpriced(records: [Lot], outcome: Appraisal) -> List<Text> {
 }
 
 // Two pieces can share a description, so a match is only pointed out, and never merged.
-fn about_suspected_resales(records: [Lot]) -> List<Text> {
-  latest = pieces.latest_sales(records)
-
+fn about_suspected_resales(records: [Lot], standings: [Standing]) -> List<Text> {
   // For each wording, the first record of each piece that has it.
   var alike = Map<List<Text>, Map<Size, Text>>()
   for i, lot in records {
-    piece = latest[i] else continue
+    piece = standings[i].latest else continue
     words = wording(lot.description)
     if words.is_empty() { continue }
     _ = alike.get_or_insert(words, Map()).get_or_insert(piece, lot.id.text)
@@ -107,5 +107,21 @@ fn about_shared_missing_ids(records: [Lot], positions: Map<Text, Size>) -> List<
   by_key.values().filter(missing => missing.named_by.size > 1).map(missing => {
     "{missing.named_by.join(", ")} are treated as one piece, since each refers to {missing.text}, "
       + "which isn't in the file."
+  })
+}
+
+fn about_ties(records: [Lot], standings: [Standing]) -> List<Text> {
+  var tied_by_latest = Map<Size, List<Str>>()
+  for i, standing in standings {
+    if standing.is_tied and standing.latest is some(latest) {
+      tied_by_latest.get_or_insert(latest, []).push(records[i].id.text)
+    }
+  }
+
+  tied_by_latest.filter_map((latest, ids) => {
+    if ids.size < 2 { return none }
+    sale = records[latest].sale() else panic("only a sale is the latest")
+    "Same day: {ids.join(", ")} are sales of one piece on {sale.date}, and the references don't "
+      + "say which was later. {records[latest].id.text} is taken as the latest, by its id."
   })
 }

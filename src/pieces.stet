@@ -96,35 +96,61 @@ pub spec fn is_latest_sale(records: [Lot], lot: Lot) -> Bool {
   }
 }
 
-// Returns the position of the latest sale of each record's piece, or none if the piece never sold.
-pub fn latest_sales(records: [Lot]) -> List<Size?> {
+// True of the sales on a piece's last day that no other on that day leads to, or of them all, if a
+// circle leaves none.
+pub spec fn is_tied(records: [Lot], lot: Lot) -> Bool {
+  is_on_last_day(records, lot)
+    and (not is_led_to(records, lot) or every other in records {
+      if is_on_last_day(records, other) and are_one_piece(records, lot, other) {
+        is_led_to(records, other)
+      }
+    })
+}
+
+pub data Standing {
+  latest: Size?,  // the position of its piece's latest sale, or none if the piece never sold
+  is_tied: Bool,  // whether it's that sale, or lost to it only by its id
+}
+
+// Returns where each record stands among those of its piece.
+pub fn standings(records: [Lot]) -> List<Standing> {
   claim result.size == records.size
   claim every i, a in records {
     every j, b in records {
-      if are_one_piece(records, a, b) { result[i] == result[j] }
+      if are_one_piece(records, a, b) { result[i].latest == result[j].latest }
     }
   }
 
   claim every i, lot in records {
-    if result[i] is some(k) { k < records.size and are_one_piece(records, lot, records[k]) }
+    if result[i].latest is some(k) { k < records.size and are_one_piece(records, lot, records[k]) }
   }
 
   claim every i, lot in records {
     if lot.outcome is :sold(sale) {
-      result[i] is some(k)
+      result[i].latest is some(k)
         and k < records.size
-        and result[k] == k
+        and result[k].latest == k
         and records[k].outcome is :sold(latest)
         and sale.date <= latest.date
     }
   }
 
   claim if have_distinct_ids(records) {
-    every i, lot in records { (result[i] == i) == is_latest_sale(records, lot) }
+    every i, lot in records { (result[i].latest == i) == is_latest_sale(records, lot) }
+  }
+
+  // The latest sale is one of those that are tied, so the ids decide only if there's another.
+  claim if have_distinct_ids(records) {
+    every i, lot in records { result[i].is_tied == is_tied(records, lot) }
+  }
+
+  claim every i in 0..records.size {
+    if result[i].latest == i { result[i].is_tied }
   }
 
   pieces = identify(records)
-  is_earlier = named_as_earlier(records, on_last_day(records, pieces))
+  is_last_day = on_last_day(records, pieces)
+  is_earlier = named_as_earlier(records, is_last_day)
   var latest = Map<Size, Size>()
   for i, lot in records {
     invariant every piece, k in latest {
@@ -159,7 +185,10 @@ pub fn latest_sales(records: [Lot]) -> List<Size?> {
     latest[pieces[i]] = i
   }
 
-  pieces.map(piece => latest.get(piece))
+  List.filled_by(records.size, i => {
+    k = latest.get(pieces[i]) else return Standing { latest: none, is_tied: false }
+    Standing { latest: k, is_tied: is_last_day[i] and is_earlier[i] == is_earlier[k] }
+  })
 }
 
 // Returns a flag for each record, which is set for the sales that dates alone can't rule out.

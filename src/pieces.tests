@@ -19,7 +19,8 @@ fn latest(records: [Lot]) -> Text {
 }
 
 fn latest_ids(records: [Lot]) -> List<Text> {
-  Set.of(latest_sales(records).filter_map(at => at.map(k => records[k].id.text))).keys().sorted()
+  ids = standings(records).filter_map(standing => standing.latest.map(k => records[k].id.text))
+  Set.of(ids).keys().sorted()
 }
 
 test "a chain of references makes one piece" {
@@ -38,7 +39,7 @@ test "two sales that refer to the same missing record are one piece" {
 test "a withdrawn lot carries a chain, but is never the latest sale" {
   expect latest([sold("a", 1), withdrawn("w", "a"), sold("c", 3, "w")]) == "c"
   expect latest([sold("a", 1), withdrawn("w", "a")]) == "a"
-  expect latest_sales([withdrawn("w")]) == [none]
+  expect standings([withdrawn("w")]) == [Standing { latest: none, is_tied: false }]
 }
 
 test "dates decide when references run backward or in a circle" {
