@@ -289,3 +289,77 @@ test "ties come in the file's order, and leave out what references settle" with 
       """)
   })
 }
+
+test "a sale that converts to 0.00 is a gap, and no earlier sale stands in" with scenarios {
+  with_tool(() => {
+    write_sales("""
+      A1,2019-01-01,Hale,sold,800,USD,total,,Oak chest
+      A2,2020-01-02,Hale,sold,1,JPY,total,A1,Oak coffer
+      B1,2020-01-02,Hale,sold,1.24,JPY,total,,Elm chest
+      B2,2021-01-01,Hale,sold,900,USD,total,B1,Elm coffer
+      """)
+    write_file("rates.csv", "date,from,to,rate\n2020-01-01,JPY,USD,0.004")
+    expect run_command("sales.csv --currency USD --rates rates.csv") == reported("""
+      Value range: USD 900.00 to 900.00, with buyer's premium
+      Median:      USD 900.00
+      Counted:     1 of 4 records
+      Method:      from the lowest price to the highest
+
+      Cautions
+        - Fewer than five sales were counted, so the range is only a rough guide.
+        - Left out for want of a price, premium or rate: A2.
+
+      A1  2019-01-01  Hale  Oak chest
+        Left out: the same piece's latest sale is A2, on 2020-01-02.
+        USD 800.00 already includes the premium.
+
+      A2  2020-01-02  Hale  Oak coffer
+        Left out: it converts to USD 0.00.
+
+      B1  2020-01-02  Hale  Elm chest
+        Left out: the same piece's latest sale is B2, on 2021-01-01.
+        It isn't restated, since it converts to USD 0.00.
+
+      B2  2021-01-01  Hale  Elm coffer
+        Counted at USD 900.00, within the range.
+        USD 900.00 already includes the premium.
+      """)
+  })
+}
+
+test "a sale that converts to 0.01 counts" with scenarios {
+  with_tool(() => {
+    write_sales("""
+      A1,2020-01-02,Hale,sold,1.24,JPY,total,,Oak chest
+      B1,2020-01-02,Hale,sold,1.25,JPY,total,,Elm chest
+      """)
+    write_file("rates.csv", "date,from,to,rate\n2020-01-01,JPY,USD,0.004")
+    expect run_command("sales.csv --currency USD --rates rates.csv") == reported("""
+      Value range: USD 0.01 to 0.01, with buyer's premium
+      Median:      USD 0.01
+      Counted:     1 of 2 records
+      Method:      from the lowest price to the highest
+
+      Cautions
+        - Fewer than five sales were counted, so the range is only a rough guide.
+        - Left out for want of a price, premium or rate: A1.
+
+      A1  2020-01-02  Hale  Oak chest
+        Left out: it converts to USD 0.00.
+
+      B1  2020-01-02  Hale  Elm chest
+        Counted at USD 0.01, within the range.
+        JPY 1.25 already includes the premium.
+        JPY 1.25 = USD 0.01, at 0.004 USD per JPY (2020-01-01)
+      """)
+  })
+}
+
+test "a total of 0.00 is given in the range's currency" with scenarios {
+  with_tool(() => {
+    write_sales("a,2020-01-01,Hale,sold,0.99,JPY,total,,")
+    write_file("rates.csv", "date,from,to,rate\n2020-01-01,GBP,JPY,200")
+    run = run_command("sales.csv -c GBP -r rates.csv")
+    expect run.exit_code == 1 and run.stdout.ends_with("  Left out: it converts to GBP 0.00.\n")
+  })
+}
