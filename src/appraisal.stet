@@ -39,6 +39,13 @@ pub fn appraise(records: [Lot], footing: Footing) -> Appraisal {
       and result.treatments.any(each => each is :counted(working) and working.total == range.high)
   }
 
+  // Nobody paid nothing.
+  claim every treatment in result.treatments {
+    if treatment is :counted(working) { working.total > 0 }
+  }
+
+  claim if result.range is some(range) { range.low > 0 }
+
   // Only sales count, and each at its restated price.
   claim every i, lot in records {
     if result.treatments[i] is :counted(working) {

@@ -19,7 +19,7 @@ pub type Outcome = sold(Sale) | withdrawn(listed: Text) | unsold(listed: Text)
 // The price is none if it wasn't disclosed.
 pub data Sale { date: Date, house: Text, price: Price? }
 
-pub data Price { amount: Amount, currency: Currency, basis: Basis }
+pub data Price { amount: Amount, currency: Currency, basis: Basis } where amount > 0
 
 // A hammer price is the winning bid. A total has the buyer's premium in it.
 pub type Basis = hammer | total | unknown

@@ -12,6 +12,7 @@ pub table Money | code: Str {
   pounds        | "GBP"
   also_dollars  | "USD"
   euros         | "EUR"
+  yen           | "JPY"
 }
 
 // A record's id is its position. Its price is undisclosed if `cents` is 0.
@@ -50,6 +51,7 @@ pub const tiers: List<Tier> = [
   Tier { house: :corwin, code: "USD", since: 0, above: 5, percent: 50 },
   Tier { house: :corwin, code: "USD", since: 4, above: 0, percent: 21 },
   Tier { house: :lindt, code: "EUR", since: 0, above: 0, percent: 33 },
+  Tier { house: :ashby, code: "JPY", since: 0, above: 0, percent: 25 },
 ]
 
 pub data Rate { day: Int, from: Text, to: Text, tenths: Int }
@@ -61,6 +63,8 @@ pub const rates: List<Rate> = [
   Rate { day: 1, from: "EUR", to: "GBP", tenths: 9 },
   Rate { day: 3, from: "EUR", to: "USD", tenths: 11 },
   Rate { day: 4, from: "EUR", to: "USD", tenths: 15 },
+  Rate { day: 1, from: "JPY", to: "USD", tenths: 1 },
+  Rate { day: 4, from: "USD", to: "JPY", tenths: 300 },
 ]
 
 pub fn Rate.figure(self) -> Text { "{@tenths / 10}.{@tenths % 10}" }
@@ -135,6 +139,7 @@ fn restate(entry: Entry) -> (Int, List<Text>) {
     nearest(paid * 10, rate.tenths)
   }
 
+  if total == 0 { fail Unpriced { reason: "it converts to USD 0.00" } }
   quote = "{rate.figure()} {rate.to} per {rate.from} ({date(rate.day)})"
   steps.push("{code} {figure(paid)} = USD {figure(total)}, at {quote}")
   (total, steps)

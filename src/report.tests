@@ -71,6 +71,24 @@ test "a range from many pieces matches the model" (generated: List<Entry>, price
   expect_as_modeled(unlinked + prices.first_items(16).map(cents => sale_for(cents)))
 }
 
+// Generated prices are seldom near half a cent.
+test "the smallest prices match the model, at a rate in either direction" {
+  small = Entry {
+    ..sale_for(u16(each(1..=16))),
+    day: each(2, 4),
+    money: :yen,
+    basis: each(:total, :hammer),
+  }
+
+  // Of one piece it's the latest sale, and of another it's replaced.
+  expect_as_modeled([
+    Entry { ..sale_for(800), day: 1 },
+    Entry { ..small, earlier: 0 },
+    small,
+    Entry { ..sale_for(900), day: 6, earlier: 2 },
+  ])
+}
+
 // Generated records seldom tie, and their references seldom run in a circle.
 fn each_trio() -> List<Entry> {
   var entries = List<Entry>()
