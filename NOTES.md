@@ -1,9 +1,5 @@
 # Notes
 
-## Open questions
-- **Should a sale that converts to less than half a cent count?** It does, at 0.00, so a range can
-  start at 0.00. It's probably a slip in the price or the rate, and could be left out as a gap.
-
 ## Rules that must always hold
 1. Every price in my range includes the buyer's premium exactly once.
 2. A withdrawn lot never affects my range, whatever figure it lists.
@@ -14,6 +10,7 @@
 6. Every record is in the report, with what was done with it and why.
 7. Whenever only the ids decide which sale of a piece is the latest, a caution tells me.
 8. A caution never changes the range.
+9. No counted price is 0.00.
 
 ## Other rules
 - The first mistake in a file stops the run, with its line, and no range is printed. A set of tiers

@@ -52,7 +52,8 @@ once is a mistake, so keep all your rates in one file, and all your premiums in 
 - **Rates.** A sale gets the newest rate dated on it or up to 31 days before. `--max-rate-age DAYS`
   changes that limit.
 - **Gaps.** A sale that lacks a price, a known basis, a premium or a rate is left out, with the
-  reason. If that's a piece's latest sale, an earlier one doesn't stand in for it.
+  reason. So is one whose converted total rounds to 0.00. If that's a piece's latest sale, an
+  earlier one doesn't stand in for it.
 - **Repeat sales.** Records are of one piece if any chain of references connects them, even through
   a withdrawn lot or an id that isn't in the file. Such an id needs a number in it, as in `Ashby 12`,
   to tell it from a remark such as `not known`, and a caution names the records that it joins.
@@ -80,7 +81,9 @@ These are proved of the appraisal, for any records, premiums and rates once they
 - **A piece counts once.** Records are of one piece if a chain of references connects them, and only
   then. Only its latest sale can count, with a tie on one day settled as NOTES.md says.
 - **Nothing is left out without cause.** A piece's latest sale counts unless it really lacks a
-  price, a known basis, a premium or a usable rate, or its total is too large to hold.
+  price, a known basis, a premium or a usable rate, or its total rounds to 0.00 or is too large to
+  hold.
+- **No counted price is 0.00,** so no range starts there.
 - **A withdrawn or unsold lot** never counts or replaces a sale, and nothing that it lists changes
   the range or the median. Nor does adding or removing it, unless that makes or breaks a chain of
   references between two sales. Such a chain can make them one piece, or settle a tie on one day.

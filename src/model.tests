@@ -67,7 +67,7 @@ pub const rates: List<Rate> = [
   Rate { day: 4, from: "USD", to: "JPY", tenths: 300 },
 ]
 
-pub fn Rate.figure(self) -> Text { "{@tenths / 10}.{@tenths % 10}" }
+pub fn Rate.figure(self) -> Text { "{@tenths / 10}.{@tenths % 10}".trim_suffix(".0") }
 
 type Unpriced { reason: Text }
 

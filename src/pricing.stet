@@ -28,6 +28,7 @@ pub type Gap =
   | no_rate(Currency)
   | stale_rate(Quote)
   | too_large
+  | rounds_to_zero
 
 pub type Pricing = priced(Working) | unpriced(Gap)
 
@@ -41,7 +42,8 @@ pub fn restate(sale: Sale, footing: Footing) -> Pricing {
     result is :priced(working) and working.total == price.amount
   }
 
-  :priced(work_out(sale, footing) catch gap { return :unpriced(gap) })
+  working = work_out(sale, footing) catch gap { return :unpriced(gap) }
+  if working.total == 0 { :unpriced(:rounds_to_zero) } else { :priced(working) }
 }
 
 // The premium is added before converting, because a house's tiers are in the sale's currency.
@@ -77,10 +79,10 @@ fn usable_quote(currency: Currency, date: Date, footing: Footing) -> Quote {
 }
 
 // A sale is either restated, or left out for a reason that's true. So if it has a price, a premium
-// and a rate that can be used, and its total can be held, it's priced.
+// and a rate that can be used, and its total is at least a cent and can be held, it's priced.
 pub spec fn is_right(sale: Sale, footing: Footing, pricing: Pricing) -> Bool {
   match pricing {
-    :priced(working) => is_restated(sale, footing, working)
+    :priced(working) => is_restated(sale, footing, working) and working.total > 0
     :unpriced(gap) => has_gap(sale, footing, gap)
   }
 }
@@ -153,6 +155,9 @@ pub spec fn has_gap(sale: Sale, footing: Footing, gap: Gap) -> Bool {
           )
       }
       :unknown => false
+    }
+    :rounds_to_zero => any working: Working {
+      is_restated(sale, footing, working) and working.total == 0
     }
   }
 }

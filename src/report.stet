@@ -126,5 +126,6 @@ fn describe_gap(gap: Gap, footing: Footing) -> Text {
       "the last {quote.base}/{quote.counter} rate, of {quote.date}, was more than {limit} old"
     }
     :too_large => "its total is too large to work out"
+    :rounds_to_zero => "it converts to {cash(0, footing.currency)}"
   }
 }
