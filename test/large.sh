@@ -22,3 +22,31 @@ printf 'house,currency,since,above,percent\nAshby,GBP,,0,25\n' > premiums.csv
 grep -qF 'Value range: USD 62,502.50 to 187,500.00' out
 grep -qF 'Counted:     100,001 of 200,000 records' out
 test "$(grep -cF 'latest sale is link1,' out)" = 99999
+
+# As many again, all on one day and joined by one missing id, with every other one worth nothing.
+awk 'BEGIN {
+  print "id,date,house,status,price,currency,basis,earlier,description"
+  for (i = 1; i <= 200000; i++) {
+    printf "s%d,2026-01-28,Ashby,sold,%s,JPY,total,lot 0-1,\n", i, i % 2 ? "1000" : "1"
+  }
+}' > sales.csv
+printf 'date,from,to,rate\n2026-01-28,JPY,USD,0.004\n' > rates.csv
+
+"$PROGRAM" sales.csv -c USD -r rates.csv > out
+grep -qF 'Value range: USD 4.00 to 4.00' out
+grep -qF 's199999, s200000 are treated as one piece, since each refers to lot 0-1,' out
+grep -qF 's199999, s200000 are sales of one piece on 2026-01-28' out
+test "$(grep -cF 'it converts to USD 0.00.' out)" = 100000
+
+# One more record names them all, with no semicolons.
+awk 'BEGIN {
+  printf "last,,,withdrawn,,,,"
+  for (i = 1; i <= 200000; i++) printf "s%d ", i
+  print ","
+}' >> sales.csv
+code=0
+"$PROGRAM" sales.csv -c USD -r rates.csv > out 2> err || code=$?
+test "$code" = 2
+test ! -s out
+grep -qF 'line 200002: earlier has' err
+grep -qF 'ids are separated by semicolons' err
