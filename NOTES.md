@@ -1,5 +1,12 @@
 # Notes
 
+## Open questions
+- **Should ids of several words be looked for in an entry?** Each word is matched by itself, so
+  `Ashby 12 & Ashby 13` only gets the caution about spelling, even if both records are in the file.
+- **Should a sale that a circle leads to be tied with the circle?** If A and B call each other
+  earlier, and A also calls Z earlier, all on one day, all three are tied, and Z is taken by its id,
+  with the caution. Leaving Z out of the tie would change which sale counts.
+
 ## Rules that must always hold
 1. Every price in my range includes the buyer's premium exactly once.
 2. A withdrawn lot never affects my range, whatever figure it lists.

@@ -58,7 +58,8 @@ once is a mistake, so keep all your rates in one file, and all your premiums in 
   a withdrawn lot or an id that isn't in the file. Such an id needs a number in it, as in `Ashby 12`,
   to tell it from a remark such as `not known`, and a caution names the records that it joins.
 - **Sales on one day.** If the references don't say which of a piece's sales on its last day was
-  later, the id that sorts last as text is taken, so `9` beats `10`. A caution says so.
+  later, the id that sorts last as text, ignoring case, is taken, so `9` beats `10`. A caution says
+  so.
 - **Slips in `earlier`.** An entry such as `A1 A2` is a mistake if it's no record's id, but two or
   more of its words are the ids of different records. Spaces, `/`, `&` and `+` separate words. Other
   slips only get a caution and don't link the records meant, so a piece can still count twice. That
@@ -80,6 +81,8 @@ These are proved of the appraisal, for any records, premiums and rates once they
   the total. That holds for a replaced sale too.
 - **A piece counts once.** Records are of one piece if a chain of references connects them, and only
   then. Only its latest sale can count, with a tie on one day settled as NOTES.md says.
+- **The sales that are found to be tied** are just those that NOTES.md calls so, and the latest sale
+  is one of them. Turning them into a caution is only tested.
 - **Nothing is left out without cause.** A piece's latest sale counts unless it really lacks a
   price, a known basis, a premium or a usable rate, or its total rounds to 0.00 or is too large to
   hold.
@@ -96,8 +99,10 @@ The proofs stop at reading and at printing. These are only tested:
   only proved that no two records share an id, and that sorting the rates loses and adds none.
 - The report's text: that it has every record, prints the appraisal's figures, and says "below",
   "within" or "above the range". All but its cautions is compared with an independent model, in
-  src/model.tests, on generated records from three houses in three currencies.
-- The cautions and the exit codes, by examples.
+  src/model.tests, on generated records from three houses in four currencies.
+- The cautions and the exit codes, by examples. On generated records too, that a caution comes
+  exactly when a missing id joins records, or when other ids would change a piece's latest sale.
+- That a caution never changes the range. The model that the range is compared with has none.
 - That the order of the records makes no difference.
 - That a run finishes without a crash, since the proofs only cover runs that do. The largest test
   has 200,000 records and 100,000 rates.

@@ -141,7 +141,8 @@ fn expect_ties_are_told(offers: [Offer]) {
   rivals_by_latest.retain((_, rivals) => rivals.size > 1)
   expected = rivals_by_latest.map((latest, rivals) => {
     "Same day: {rivals.join(", ")} are sales of one piece on {offers[latest].date()}, and the "
-      + "references don't say which was later. {offer_ids[latest]} is taken as the latest, by its id."
+      + "references don't say which was later. "
+      + "{offer_ids[latest]} is taken as the latest, by its id."
   })
 
   found = list(records, appraisal.appraise(records, samples.footing()))
