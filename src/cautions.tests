@@ -171,3 +171,24 @@ test "so it does for three records on one day, however they refer to each other"
 
   expect_ties_are_told(offers)
 }
+
+test "a sale that a circle leads to stays tied with it" {
+  lines = """
+    x,2026-01-01,A,sold,100,USD,total,y;z,
+    y,2026-01-01,A,sold,100,USD,total,x,
+    z,2026-01-01,A,sold,100,USD,total,,
+    """
+  [tie] = after_five_sales(lines) else panic("there should be one caution")
+  expect tie.starts_with("Same day: x, y, z are")
+  expect tie.ends_with("z is taken as the latest, by its id.")
+}
+
+test "ids of several words aren't looked for in an entry" {
+  lines = """
+    Ashby 12,2026-01-01,A,sold,100,USD,total,,
+    Ashby 13,2026-01-02,A,sold,100,USD,total,,
+    x,2026-01-03,A,sold,100,USD,total,Ashby 12 & Ashby 13,
+    """
+  expect after_five_sales(lines)
+    == ["x refers to Ashby 12 & Ashby 13, which isn't in the file. Check its spelling."]
+}
