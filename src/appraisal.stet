@@ -1,6 +1,7 @@
 // Decides how each record is treated, and draws the range from those that count.
 part withdrawn_lots, proofs/withdrawn_lots
 
+import time { Date }
 import ./chains { Way, are_one_piece, has_chain, refers }
 import ./estimate { Estimate }
 import ./lots { Lot, have_distinct_ids }
@@ -12,6 +13,7 @@ pub type Treatment =
   | counted(Working)
   | unpriced(Gap)                  // its piece's latest sale, which can't be restated
   | resold(latest: Size, Pricing)  // replaced by the sale at this position
+  | sold_later                     // after the valuation date
   | withdrawn(listed: Text)
   | unsold(listed: Text)
 
@@ -19,7 +21,7 @@ pub fn Treatment.counted_total(self) -> Amount? {
   // The claims on the range call this too, so a slip here would otherwise change them with it.
   claim match self {
     :counted(working) => result == working.total
-    :unpriced(_) | :resold(_, _) | :withdrawn(_) | :unsold(_) => result is none
+    :unpriced(_) | :resold(_, _) | :sold_later | :withdrawn(_) | :unsold(_) => result is none
   }
 
   if self is :counted(working) { working.total } else { none }
@@ -53,19 +55,27 @@ pub fn appraise(records: [Lot], footing: Footing) -> Appraisal {
     }
   }
 
+  // A sale after the valuation date is always left out for that reason, so it never counts.
+  claim every i, lot in records {
+    (result.treatments[i] is :sold_later)
+      == (lot.outcome is :sold(sale) and footing.as_of is some(as_of) and sale.date > as_of)
+  }
+
   // Every other record is left out for a reason that's true of it.
   claim every i, lot in records {
     match result.treatments[i] {
       :counted(_) => true
       :unpriced(gap) => lot.outcome is :sold(sale) and pricing.has_gap(sale, footing, gap)
       :resold(_, priced) => lot.outcome is :sold(sale) and pricing.is_right(sale, footing, priced)
+      :sold_later => lot.outcome is :sold(_) and not lot.is_sold_by(footing.as_of)
       :withdrawn(listed) => lot.outcome == :withdrawn(listed)
       :unsold(listed) => lot.outcome == :unsold(listed)
     }
   }
 
   // A sale is only replaced by another sale of its own piece, which counts or can't be priced. So a
-  // withdrawn lot replaces none, and nor does a record that no chain of references connects to it.
+  // withdrawn lot or a later sale replaces none, and nor does a record that no chain of references
+  // connects to it.
   claim every i, lot in records {
     if result.treatments[i] is :resold(k, _) {
       k < records.size
@@ -74,12 +84,13 @@ pub fn appraise(records: [Lot], footing: Footing) -> Appraisal {
     }
   }
 
-  // If a record counts, no other record of its piece counts, or sold after it.
+  // If a record counts, no other record of its piece counts, or sold after it and by the
+  // valuation date.
   claim every i, a in records {
     every j, b in records {
       if result.treatments[i] is :counted(_) and are_one_piece(records, a, b) and j != i {
         result.treatments[j] is not :counted(_)
-          and if a.outcome is :sold(counted) and b.outcome is :sold(other) {
+          and if a.outcome is :sold(counted) and b.sale_by(footing.as_of) is some(other) {
             other.date <= counted.date
           }
       }
@@ -89,7 +100,8 @@ pub fn appraise(records: [Lot], footing: Footing) -> Appraisal {
   // A sale counts, or else can't be priced, exactly when it's its piece's latest.
   claim if have_distinct_ids(records) {
     every i, lot in records {
-      (result.treatments[i] is :counted(_) | :unpriced(_)) == pieces.is_latest_sale(records, lot)
+      (result.treatments[i] is :counted(_) | :unpriced(_))
+        == pieces.is_latest_sale(records, footing.as_of, lot)
     }
   }
 
@@ -97,7 +109,7 @@ pub fn appraise(records: [Lot], footing: Footing) -> Appraisal {
   claim every i, lot in records {
     (result.treatments[i] is :counted(_))
       == (lot.outcome is :sold(sale)
-        and pieces.standings(records)[i].latest == i
+        and pieces.standings(records, footing.as_of)[i].latest == i
         and pricing.restate(sale, footing) is :priced(_))
   }
 
@@ -108,7 +120,7 @@ pub fn appraise(records: [Lot], footing: Footing) -> Appraisal {
     }
   }
 
-  standings = pieces.standings(records)
+  standings = pieces.standings(records, footing.as_of)
   treatments = List.filled_by(records.size, i => treat(records[i], i, standings[i].latest, footing))
   Appraisal { treatments, range: estimate.of(treatments.filter_map(each => each.counted_total())) }
 }
@@ -119,6 +131,7 @@ fn treat(lot: Lot, position: Size, latest_sale: Size?, footing: Footing) -> Trea
     :withdrawn(listed) => :withdrawn(listed)
     :unsold(listed) => :unsold(listed)
     :sold(sale) => {
+      if not sale.is_made_by(footing.as_of) { return :sold_later }
       latest = latest_sale else panic("a piece that sold has a latest sale")
       priced = pricing.restate(sale, footing)
       if latest != position { return :resold(latest, priced) }

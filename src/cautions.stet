@@ -1,19 +1,21 @@
 // What the appraiser should look at before relying on a range. None of it changes the range.
 import text_search
 import unicode
-import ./appraisal { Appraisal }
+import ./appraisal { Appraisal, Treatment }
 import ./lots { Lot }
 import ./pieces { Standing }
+import ./pricing { Footing }
 
-pub fn list(records: [Lot], outcome: Appraisal) -> List<Text> {
+pub fn list(records: [Lot], outcome: Appraisal, footing: Footing) -> List<Text> {
   positions = pieces.positions(records)
-  standings = pieces.standings(records)
+  standings = pieces.standings(records, footing.as_of)
   about_range(outcome)
     + about_unpriced(records, outcome)
     + about_suspected_resales(records, standings)
     + about_references(records, positions)
     + about_shared_missing_ids(records, positions)
     + about_ties(records, standings)
+    + about_later_sales(records, outcome)
 }
 
 fn about_range(outcome: Appraisal) -> List<Text> {
@@ -31,16 +33,31 @@ fn about_range(outcome: Appraisal) -> List<Text> {
 }
 
 fn about_unpriced(records: [Lot], outcome: Appraisal) -> List<Text> {
+  naming(
+    "Left out for want of a price, premium or rate",
+    records,
+    outcome,
+    each => each is :unpriced(_),
+  )
+}
+
+fn about_later_sales(records: [Lot], outcome: Appraisal) -> List<Text> {
+  naming("Sold after the valuation date", records, outcome, each => each is :sold_later)
+}
+
+// Returns a caution that lists the records with some treatment, if there are any.
+fn naming(
+  label: Str,
+  records: [Lot],
+  outcome: Appraisal,
+  is_named: fn(Treatment) -> Bool,
+) -> List<Text> {
   var ids = List<Text>()
   for i, lot in records {
-    if outcome.treatments[i] is :unpriced(_) { ids.push(lot.id.text) }
+    if is_named(outcome.treatments[i]) { ids.push(lot.id.text) }
   }
 
-  if ids.is_empty() {
-    []
-  } else {
-    ["Left out for want of a price, premium or rate: {ids.join(", ")}."]
-  }
+  if ids.is_empty() { [] } else { ["{label}: {ids.join(", ")}."] }
 }
 
 // Two pieces can share a description, so a match is only pointed out, and never merged.

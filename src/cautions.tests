@@ -2,7 +2,7 @@ import ./samples
 
 fn cautions_for(lines: [Str]) -> List<Text> {
   records = samples.records(lines)
-  list(records, appraisal.appraise(records, samples.footing()))
+  list(records, appraisal.appraise(records, samples.footing()), samples.footing())
 }
 
 // Five sales that give no cause for caution, and then these lines.
@@ -121,7 +121,7 @@ fn latest_sale_of(records: [Lot], at: Size) -> Size? {
   match appraisal.appraise(records, samples.footing()).treatments[at] {
     :counted(_) | :unpriced(_) => at
     :resold(latest, _) => latest
-    :withdrawn(_) | :unsold(_) => none
+    :sold_later | :withdrawn(_) | :unsold(_) => none
   }
 }
 
@@ -145,7 +145,7 @@ fn expect_ties_are_told(offers: [Offer]) {
       + "{offer_ids[latest]} is taken as the latest, by its id."
   })
 
-  found = list(records, appraisal.appraise(records, samples.footing()))
+  found = list(records, appraisal.appraise(records, samples.footing()), samples.footing())
   expect found.filter(caution => caution.starts_with("Same day")) == expected
   expect found.last_items(expected.size) == expected
 }
@@ -191,4 +191,46 @@ test "ids of several words aren't looked for in an entry" {
     """
   expect after_five_sales(lines)
     == ["x refers to Ashby 12 & Ashby 13, which isn't in the file. Check its spelling."]
+}
+
+// The cautions as of the end of January 2026, apart from the one about too few sales.
+fn as_of_january(lines: [Str]) -> List<Text> {
+  records = samples.records(lines)
+  footing = samples.footing_as_of("2026-01-31")
+  found = list(records, appraisal.appraise(records, footing), footing)
+  found.filter(caution => not caution.starts_with("Fewer than five"))
+}
+
+test "later sales are named last, in the file's order, and neither tie nor lack a price" {
+  expect as_of_january([
+    "z,2026-02-01,A,sold,,,,a,",
+    "a,2026-01-31,A,sold,,,,,",
+    "w,2026-02-01,A,withdrawn,100,USD,total,,",
+    "b,2026-02-01,A,sold,100,EUR,total,a,",
+  ])
+    == ["Left out for want of a price, premium or rate: a.", "Sold after the valuation date: z, b."]
+}
+
+test "a later sale can join two sales that then tie" {
+  [tie, later] = as_of_january([
+    "a,2026-01-01,A,sold,100,USD,total,,",
+    "b,2026-01-01,A,sold,100,USD,total,,",
+    "c,2026-02-01,A,sold,100,USD,total,a;b,",
+  ]) else panic("there should be two cautions")
+  expect tie.starts_with("Same day: a, b are") and later == "Sold after the valuation date: c."
+}
+
+test "a reference to or from a later sale is still checked against the dates" {
+  expect as_of_january([
+    "a,{each("2026-01-01", "2026-02-01")},A,sold,100,USD,total,b,",
+    "b,2026-03-01,A,sold,100,USD,total,,",
+  ])[0] == "a calls b earlier, but it's dated later. The dates decide."
+}
+
+test "a piece is only a suspected resale if it had sold by the valuation date" {
+  vase = "a,2026-01-01,A,sold,100,USD,total,,Sèvres vase"
+  later = "c,2026-02-01,A,sold,100,USD,total,b,Sèvres vase"
+  expect as_of_january([vase, "b,,,unsold,,,,,", later]) == ["Sold after the valuation date: c."]
+  expect as_of_january([vase, "b,2026-01-01,A,sold,100,USD,total,,", later])[0]
+    .starts_with("Possible resale: a, c are")
 }

@@ -28,6 +28,23 @@ pub fn Lot.sale(self) -> read Sale? {
   if @outcome is :sold(sale) { sale } else { none }
 }
 
+// With no valuation date, every sale is made in time.
+pub fn Sale.is_made_by(self, as_of: Date?) -> Bool {
+  // Claims call this too, so a slip here would otherwise change them with it.
+  claim result == not (as_of is some(last_day) and @date > last_day)
+
+  if as_of is some(date) { @date <= date } else { true }
+}
+
+// Returns its sale, unless that's after the valuation date.
+pub fn Lot.sale_by(self, as_of: Date?) -> read Sale? {
+  if @outcome is :sold(sale) and sale.is_made_by(as_of) { sale } else { none }
+}
+
+pub spec fn Lot.is_sold_by(self, as_of: Date?) -> Bool {
+  @outcome is :sold(sale) and sale.is_made_by(as_of)
+}
+
 const columns: [Str] = [
   "id", "date", "house", "status", "price", "currency", "basis", "earlier", "description",
 ]

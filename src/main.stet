@@ -2,6 +2,7 @@
 import cli
 import io
 import system
+import time { Date }
 import ./appraisal
 import ./lots
 import ./money
@@ -19,6 +20,7 @@ data Options {
   premiums: AtMostOneFile,  // a CSV file with house, currency, since, above and percent
   rates: AtMostOneFile,     // a CSV file with date, from, to and rate
   max_rate_age: Size = 31,  // how many days before a sale its rate may be dated
+  as_of: Date?,             // the valuation date, after which no sale counts
 }
 
 // This is a List because cli would otherwise keep the last file, and drop the others unseen.
@@ -29,7 +31,8 @@ Options is cli.Cli {
   currency as "-c --currency CODE",
   premiums as "-p --premiums FILE",
   rates as "-r --rates FILE",
-  max_rate_age as "--max-rate-age DAYS"
+  max_rate_age as "--max-rate-age DAYS",
+  as_of as "--as-of DATE"
 }
 
 type BadInput { message: Text }
@@ -49,6 +52,7 @@ fn load_footing(options: Options) -> Footing {
     premiums: if options.premiums is [file] { load(file, premiums.read) } else { Premiums() },
     rates: if options.rates is [file] { load(file, rates.read) } else { Rates.of([]) },
     max_rate_age: options.max_rate_age,
+    as_of: options.as_of,
   }
 }
 

@@ -1,4 +1,5 @@
-// Works out which records are of the same piece, and which of them is its latest sale.
+// Works out which records are of the same piece, and which of them is its latest sale. A sale
+// after the valuation date, `as_of`, is treated here as a lot that didn't sell.
 part proofs/pieces
 
 import graph { UnionFind }
@@ -61,18 +62,18 @@ pub fn identify(records: [Lot]) -> List<Size> {
 }
 
 // True if this is a sale, and its piece has none with a later date.
-pub spec fn is_on_last_day(records: [Lot], lot: Lot) -> Bool {
-  lot.outcome is :sold(sale) and every other in records {
-    if other.outcome is :sold(rival) and are_one_piece(records, lot, other) {
+pub spec fn is_on_last_day(records: [Lot], as_of: Date?, lot: Lot) -> Bool {
+  lot.sale_by(as_of) is some(sale) and every other in records {
+    if other.sale_by(as_of) is some(rival) and are_one_piece(records, lot, other) {
       rival.date <= sale.date
     }
   }
 }
 
 // True if this sale is on its piece's last day, and the references of another on it lead here.
-pub spec fn is_led_to(records: [Lot], lot: Lot) -> Bool {
-  is_on_last_day(records, lot) and any other in records {
-    is_on_last_day(records, other)
+pub spec fn is_led_to(records: [Lot], as_of: Date?, lot: Lot) -> Bool {
+  is_on_last_day(records, as_of, lot) and any other in records {
+    is_on_last_day(records, as_of, other)
       and other.id.key != lot.id.key
       and has_chain(records, :one_way, other.id.key, lot.id.key)
   }
@@ -80,40 +81,43 @@ pub spec fn is_led_to(records: [Lot], lot: Lot) -> Bool {
 
 // Dates decide. Among the sales on a piece's last day, one that no other's references lead to comes
 // later, and after that the id that sorts last.
-pub spec fn comes_later(records: [Lot], a: Lot, b: Lot) -> Bool {
-  :sold(sale) = a.outcome else return false
-  :sold(other) = b.outcome else return true
+pub spec fn comes_later(records: [Lot], as_of: Date?, a: Lot, b: Lot) -> Bool {
+  sale = a.sale_by(as_of) else return false
+  other = b.sale_by(as_of) else return true
   if sale.date != other.date { return sale.date > other.date }
-  if is_led_to(records, a) != is_led_to(records, b) { return is_led_to(records, b) }
+  if is_led_to(records, as_of, a) != is_led_to(records, as_of, b) {
+    return is_led_to(records, as_of, b)
+  }
+
   a.id.key > b.id.key
 }
 
-pub spec fn is_latest_sale(records: [Lot], lot: Lot) -> Bool {
-  lot.outcome is :sold(_) and every other in records {
+pub spec fn is_latest_sale(records: [Lot], as_of: Date?, lot: Lot) -> Bool {
+  lot.is_sold_by(as_of) and every other in records {
     if other.id.key != lot.id.key and are_one_piece(records, lot, other) {
-      comes_later(records, lot, other)
+      comes_later(records, as_of, lot, other)
     }
   }
 }
 
 // True of the sales on a piece's last day that no other on that day leads to, or of them all, if a
 // circle leaves none.
-pub spec fn is_tied(records: [Lot], lot: Lot) -> Bool {
-  is_on_last_day(records, lot)
-    and (not is_led_to(records, lot) or every other in records {
-      if is_on_last_day(records, other) and are_one_piece(records, lot, other) {
-        is_led_to(records, other)
+pub spec fn is_tied(records: [Lot], as_of: Date?, lot: Lot) -> Bool {
+  is_on_last_day(records, as_of, lot)
+    and (not is_led_to(records, as_of, lot) or every other in records {
+      if is_on_last_day(records, as_of, other) and are_one_piece(records, lot, other) {
+        is_led_to(records, as_of, other)
       }
     })
 }
 
 pub data Standing {
-  latest: Size?,  // the position of its piece's latest sale, or none if the piece never sold
+  latest: Size?,  // the position of its piece's latest sale, or none if the piece hadn't sold
   is_tied: Bool,  // whether it's that sale, or lost to it only by its id
 }
 
 // Returns where each record stands among those of its piece.
-pub fn standings(records: [Lot]) -> List<Standing> {
+pub fn standings(records: [Lot], as_of: Date?) -> List<Standing> {
   claim result.size == records.size
   claim every i, a in records {
     every j, b in records {
@@ -126,22 +130,24 @@ pub fn standings(records: [Lot]) -> List<Standing> {
   }
 
   claim every i, lot in records {
-    if lot.outcome is :sold(sale) {
+    if lot.sale_by(as_of) is some(sale) {
       result[i].latest is some(k)
         and k < records.size
         and result[k].latest == k
-        and records[k].outcome is :sold(latest)
+        and records[k].sale_by(as_of) is some(latest)
         and sale.date <= latest.date
     }
   }
 
   claim if have_distinct_ids(records) {
-    every i, lot in records { (result[i].latest == i) == is_latest_sale(records, lot) }
+    every i, lot in records {
+      (result[i].latest == i) == is_latest_sale(records, as_of, lot)
+    }
   }
 
   // The latest sale is one of those that are tied, so the ids decide only if there's another.
   claim if have_distinct_ids(records) {
-    every i, lot in records { result[i].is_tied == is_tied(records, lot) }
+    every i, lot in records { result[i].is_tied == is_tied(records, as_of, lot) }
   }
 
   claim every i in 0..records.size {
@@ -149,18 +155,18 @@ pub fn standings(records: [Lot]) -> List<Standing> {
   }
 
   pieces = identify(records)
-  is_last_day = on_last_day(records, pieces)
-  is_earlier = named_as_earlier(records, is_last_day)
+  is_last_day = on_last_day(records, as_of, pieces)
+  is_earlier = named_as_earlier(records, as_of, is_last_day)
   var latest = Map<Size, Size>()
   for i, lot in records {
     invariant every piece, k in latest {
-      k < i and pieces[k] == piece and records[k].outcome is :sold(_)
+      k < i and pieces[k] == piece and records[k].is_sold_by(as_of)
     }
 
     invariant every j in 0..i {
-      if records[j].outcome is :sold(seen) {
+      if records[j].sale_by(as_of) is some(seen) {
         latest.get(pieces[j]) is some(k)
-          and records[k].outcome is :sold(best)
+          and records[k].sale_by(as_of) is some(best)
           and seen.date <= best.date
       }
     }
@@ -168,12 +174,12 @@ pub fn standings(records: [Lot]) -> List<Standing> {
     invariant if have_distinct_ids(records) {
       every j in 0..i {
         if latest.get(pieces[j]) is some(k) and k != j {
-          comes_later(records, records[k], records[j])
+          comes_later(records, as_of, records[k], records[j])
         }
       }
     }
 
-    sale = lot.sale() else continue
+    sale = lot.sale_by(as_of) else continue
     if latest.get(pieces[i]) is some(k) {
       best = records[k].sale() else panic("only sales are kept")
 
@@ -192,35 +198,35 @@ pub fn standings(records: [Lot]) -> List<Standing> {
 }
 
 // Returns a flag for each record, which is set for the sales that dates alone can't rule out.
-fn on_last_day(records: [Lot], pieces: [Size]) -> List<Bool> {
+fn on_last_day(records: [Lot], as_of: Date?, pieces: [Size]) -> List<Bool> {
   proved require pieces.size == records.size and every i, a in records {
     every j, b in records { (pieces[i] == pieces[j]) == are_one_piece(records, a, b) }
   }
 
   claim result.size == records.size
-  claim every i, lot in records { result[i] == is_on_last_day(records, lot) }
+  claim every i, lot in records { result[i] == is_on_last_day(records, as_of, lot) }
 
   var last_days = Map<Size, Date>()
   for i, lot in records {
     invariant every j in 0..i {
-      if records[j].outcome is :sold(seen) {
+      if records[j].sale_by(as_of) is some(seen) {
         last_days.get(pieces[j]) is some(day) and seen.date <= day
       }
     }
 
     invariant every piece, day in last_days {
       any j in 0..i {
-        pieces[j] == piece and records[j].outcome is :sold(seen) and seen.date == day
+        pieces[j] == piece and records[j].sale_by(as_of) is some(seen) and seen.date == day
       }
     }
 
-    sale = lot.sale() else continue
+    sale = lot.sale_by(as_of) else continue
     if last_days.get(pieces[i]) is some(day) and sale.date <= day { continue }
     last_days[pieces[i]] = sale.date
   }
 
   List.filled_by(records.size, i => {
-    records[i].outcome is :sold(sale) and last_days.get(pieces[i]) == sale.date
+    records[i].sale_by(as_of) is some(sale) and last_days.get(pieces[i]) == sale.date
   })
 }
 
@@ -244,29 +250,29 @@ fn Sources.merged(self, other: Sources) -> Sources {
 
 // Returns a flag for each record. That of a sale on its piece's last day is set if another such
 // sale's references lead to it. Its own don't count, though they may come back to it.
-fn named_as_earlier(records: [Lot], is_last_day: [Bool]) -> List<Bool> {
+fn named_as_earlier(records: [Lot], as_of: Date?, is_last_day: [Bool]) -> List<Bool> {
   proved require is_last_day.size == records.size
-    and every i, lot in records { is_last_day[i] == is_on_last_day(records, lot) }
+    and every i, lot in records { is_last_day[i] == is_on_last_day(records, as_of, lot) }
 
   claim result.size == records.size
   claim if have_distinct_ids(records) {
-    every i, lot in records { result[i] == is_led_to(records, lot) }
+    every i, lot in records { result[i] == is_led_to(records, as_of, lot) }
   }
 
   by_key = positions(records)
   var sources = List.filled_by(records.size, i => own_source(is_last_day[i], i))
   var pending = List.filled_by(records.size, i => Size(i))
-  proof starts_sound(records, sources)
+  proof starts_sound(records, as_of, sources)
 
   // A record's sources change at most twice, so this takes linear time.
   while pending.pop() is some(at) {
-    invariant are_sound(records, sources) and every i in pending { i < records.size }
+    invariant are_sound(records, as_of, sources) and every i in pending { i < records.size }
     invariant every i, lot in records {
       pending.has(i) or is_passed_on(sources, by_key, i, lot.earlier)
     }
 
     for n, id in records[at].earlier {
-      invariant are_sound(records, sources) and every i in pending { i < records.size }
+      invariant are_sound(records, as_of, sources) and every i in pending { i < records.size }
       invariant every i, lot in records {
         i == at or pending.has(i) or is_passed_on(sources, by_key, i, lot.earlier)
       }
@@ -276,7 +282,7 @@ fn named_as_earlier(records: [Lot], is_last_day: [Bool]) -> List<Bool> {
       next = by_key.get(id.key) else continue
       merged = sources[next].merged(sources[at])
       if merged != sources[next] {
-        proof merge_is_sound(records, sources, at, next)
+        proof merge_is_sound(records, as_of, sources, at, next)
         sources[next] = merged
         pending.push(next)
       }
@@ -285,10 +291,12 @@ fn named_as_earlier(records: [Lot], is_last_day: [Bool]) -> List<Bool> {
 
   prove if have_distinct_ids(records) {
     every i, lot in records {
-      if is_on_last_day(records, lot) { (sources[i] is :several_sales) == is_led_to(records, lot) }
+      if is_on_last_day(records, as_of, lot) {
+        (sources[i] is :several_sales) == is_led_to(records, as_of, lot)
+      }
     }
   } by {
-    sources_are_exact(records, sources, by_key)
+    sources_are_exact(records, as_of, sources, by_key)
   }
 
   List.filled_by(records.size, i => is_last_day[i] and sources[i] is :several_sales)

@@ -19,7 +19,8 @@ fn latest(records: [Lot]) -> Text {
 }
 
 fn latest_ids(records: [Lot]) -> List<Text> {
-  ids = standings(records).filter_map(standing => standing.latest.map(k => records[k].id.text))
+  ids = standings(records, none)
+    .filter_map(standing => standing.latest.map(k => records[k].id.text))
   Set.of(ids).keys().sorted()
 }
 
@@ -39,7 +40,7 @@ test "two sales that refer to the same missing record are one piece" {
 test "a withdrawn lot carries a chain, but is never the latest sale" {
   expect latest([sold("a", 1), withdrawn("w", "a"), sold("c", 3, "w")]) == "c"
   expect latest([sold("a", 1), withdrawn("w", "a")]) == "a"
-  expect standings([withdrawn("w")]) == [Standing { latest: none, is_tied: false }]
+  expect standings([withdrawn("w")], none) == [Standing { latest: none, is_tied: false }]
 }
 
 test "dates decide when references run backward or in a circle" {

@@ -7,7 +7,13 @@ import ./rates { Quote, Rates }
 import ./schedule { Band, Schedule }
 
 // What every price is restated by.
-pub data Footing { currency: Currency, premiums: Premiums, rates: Rates, max_rate_age: Size }
+pub data Footing {
+  currency: Currency,
+  premiums: Premiums,
+  rates: Rates,
+  max_rate_age: Size,
+  as_of: Date? = none,  // the valuation date
+}
 
 // Each step from the recorded price to the total, kept so that the report can show it.
 pub data Working {

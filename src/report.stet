@@ -9,8 +9,8 @@ import ./pricing { Footing, Gap, Premium, Pricing, Working }
 import ./rates { Quote }
 
 pub fn write(records: [Lot], outcome: Appraisal, footing: Footing) -> Text {
-  var lines = summary(outcome, footing.currency)
-  concerns = cautions.list(records, outcome)
+  var lines = summary(outcome, footing.currency) + valuation_lines(footing)
+  concerns = cautions.list(records, outcome, footing)
   if not concerns.is_empty() { lines.append(["", "Cautions"]) }
   for concern in concerns { lines.push("  - {concern}") }
 
@@ -47,6 +47,11 @@ fn summary(outcome: Appraisal, currency: Currency) -> List<Text> {
   ]
 }
 
+fn valuation_lines(footing: Footing) -> List<Text> {
+  date = footing.as_of else return []
+  ["As of:       {date}"]
+}
+
 fn heading(lot: Lot) -> Text {
   var parts: List<Text> = [lot.id.text]
   if lot.sale() is some(sale) { parts.push("{sale.date}  {sale.house}") }
@@ -62,6 +67,7 @@ fn explain(treatment: Treatment, records: [Lot], range: Estimate?, footing: Foot
     }
     :unpriced(gap) => ["Left out: {describe_gap(gap, footing)}."]
     :resold(latest, priced) => explain_resale(records[latest], priced, footing)
+    :sold_later => ["Left out: it sold after the valuation date."]
     :withdrawn(listed) => ["Left out: withdrawn from the auction.{ignored(listed)}"]
     :unsold(listed) => ["Left out: it didn't sell.{ignored(listed)}"]
   }

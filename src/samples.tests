@@ -1,4 +1,5 @@
 // Inputs that several modules' tests share.
+import time { Date }
 import ./lots { Lot }
 import ./premiums
 import ./pricing { Footing }
@@ -18,3 +19,7 @@ pub fn records(lines: [Str]) -> List<Lot> {
   header = "id,date,house,status,price,currency,basis,earlier,description"
   lots.read("{header}\n{lines.join("\n")}")
 }
+
+pub fn date(text: Str) -> Date { Date.parse(text) else panic("that's a date") }
+
+pub fn footing_as_of(day: Str) -> Footing { Footing { ..footing(), as_of: date(day) } }

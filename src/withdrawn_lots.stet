@@ -1,26 +1,32 @@
 // Proves that a lot that didn't sell, whether withdrawn or unsold, affects the range only by
-// carrying a chain of references between two sales. NOTES.md says why it may do that.
+// carrying a chain of references between two sales. NOTES.md says why it may do that. So does a
+// sale after the valuation date.
 part of appraisal
 
-pub spec fn sales(records: [Lot]) -> [Lot] { records.filter(lot => lot.outcome is :sold(_)) }
+pub spec fn sales(records: [Lot], as_of: Date?) -> [Lot] {
+  records.filter(lot => lot.is_sold_by(as_of))
+}
 
 // Two files with the same sales, and the same chains between those, have the same range and median,
 // whatever other lots they hold.
 pub proof fn only_sales_and_their_chains_matter(a: [Lot], b: [Lot], footing: Footing) {
-  require have_distinct_ids(a), have_distinct_ids(b), sales(a) == sales(b)
-  require have_same_chains(a, b, :one_way), have_same_chains(a, b, :both_ways)
+  require have_distinct_ids(a),
+    have_distinct_ids(b),
+    sales(a, footing.as_of) == sales(b, footing.as_of)
+  require have_same_chains(a, b, footing.as_of, :one_way),
+    have_same_chains(a, b, footing.as_of, :both_ways)
 
   claim if appraise(a, footing) returns x and appraise(b, footing) returns y { x.range == y.range }
 
-  same_latest_sales(a, b)
+  same_latest_sales(a, b, footing.as_of)
   if appraise(a, footing) returns x and appraise(b, footing) returns y {
-    same_totals(a, x.treatments, b, y.treatments)
+    same_totals(a, x.treatments, b, y.treatments, footing.as_of)
   }
 }
 
-pub spec fn have_same_chains(a: [Lot], b: [Lot], way: Way) -> Bool {
-  every from in sales(a) {
-    every to in sales(a) {
+pub spec fn have_same_chains(a: [Lot], b: [Lot], as_of: Date?, way: Way) -> Bool {
+  every from in sales(a, as_of) {
+    every to in sales(a, as_of) {
       has_chain(a, way, from.id.key, to.id.key) == has_chain(b, way, from.id.key, to.id.key)
     }
   }
@@ -31,16 +37,16 @@ pub proof fn what_it_lists_is_ignored(a: [Lot], b: [Lot], footing: Footing) {
   require have_distinct_ids(a), a.size == b.size
   require every i, lot in a {
     b[i] == lot
-      or (lot.outcome is not :sold(_)
-        and b[i].outcome is not :sold(_)
+      or (not lot.is_sold_by(footing.as_of)
+        and not b[i].is_sold_by(footing.as_of)
         and b[i].id == lot.id
         and b[i].earlier == lot.earlier)
   }
 
   claim if appraise(a, footing) returns x and appraise(b, footing) returns y { x.range == y.range }
 
-  same_sales(a, b)
-  same_references(a, b)
+  same_sales(a, b, footing.as_of)
+  same_references(a, b, footing.as_of)
   only_sales_and_their_chains_matter(a, b, footing)
 }
 
@@ -48,7 +54,7 @@ pub proof fn what_it_lists_is_ignored(a: [Lot], b: [Lot], footing: Footing) {
 // refers to nothing, or else it refers to one id and nothing refers to it.
 pub proof fn a_loose_end_is_ignored(all: [Lot], at: Size, rest: [Lot], footing: Footing) {
   require have_distinct_ids(all), at < all.size, rest == all.without(at)
-  require all[at].outcome is not :sold(_)
+  require not all[at].is_sold_by(footing.as_of)
   require all[at].earlier.is_empty()
     or (all[at].earlier.size == 1 and is_never_named(all, all[at].id.key))
 
@@ -57,10 +63,17 @@ pub proof fn a_loose_end_is_ignored(all: [Lot], at: Size, rest: [Lot], footing: 
   }
 
   if all[at].earlier.is_empty() {
-    same_references(all, rest)
+    same_references(all, rest, footing.as_of)
   } else {
-    same_chains_without(all, rest, all[at].id.key, all[at].earlier[0].key, :one_way)
-    same_chains_without(all, rest, all[at].id.key, all[at].earlier[0].key, :both_ways)
+    same_chains_without(all, rest, footing.as_of, all[at].id.key, all[at].earlier[0].key, :one_way)
+    same_chains_without(
+      all,
+      rest,
+      footing.as_of,
+      all[at].id.key,
+      all[at].earlier[0].key,
+      :both_ways,
+    )
   }
 
   only_sales_and_their_chains_matter(all, rest, footing)

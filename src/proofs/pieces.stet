@@ -93,29 +93,29 @@ spec fn Sources.includes(self, sale: Int) -> Bool {
   self is :several_sales or (self is :one_sale(only) and only == sale)
 }
 
-spec fn sale_leads_to(records: [Lot], sale: Int, key: Str) -> Bool {
+spec fn sale_leads_to(records: [Lot], as_of: Date?, sale: Int, key: Str) -> Bool {
   0 <= sale < records.size
-    and is_on_last_day(records, records[sale])
+    and is_on_last_day(records, as_of, records[sale])
     and has_chain(records, :one_way, records[sale].id.key, key)
 }
 
-spec fn Sources.lead_to(self, records: [Lot], key: Str) -> Bool {
+spec fn Sources.lead_to(self, records: [Lot], as_of: Date?, key: Str) -> Bool {
   match self {
     :no_sale => true
-    :one_sale(sale) => sale_leads_to(records, sale, key)
+    :one_sale(sale) => sale_leads_to(records, as_of, sale, key)
     :several_sales => any a in 0..records.size {
       any b in 0..records.size {
-        a != b and sale_leads_to(records, a, key) and sale_leads_to(records, b, key)
+        a != b and sale_leads_to(records, as_of, a, key) and sale_leads_to(records, as_of, b, key)
       }
     }
   }
 }
 
 // Each record's sources really lead to it, and a sale is among its own.
-spec fn are_sound(records: [Lot], sources: [Sources]) -> Bool {
+spec fn are_sound(records: [Lot], as_of: Date?, sources: [Sources]) -> Bool {
   sources.size == records.size and every i, lot in records {
-    sources[i].lead_to(records, lot.id.key)
-      and if is_on_last_day(records, lot) { sources[i].includes(i) }
+    sources[i].lead_to(records, as_of, lot.id.key)
+      and if is_on_last_day(records, as_of, lot) { sources[i].includes(i) }
   }
 }
 
@@ -131,44 +131,53 @@ spec fn is_passed_on(sources: [Sources], by_key: Map<Text, Size>, at: Int, ids: 
   }
 }
 
-proof fn starts_sound(records: [Lot], sources: [Sources]) {
+proof fn starts_sound(records: [Lot], as_of: Date?, sources: [Sources]) {
   require sources.size == records.size
-  require every i, lot in records { sources[i] == own_source(is_on_last_day(records, lot), i) }
+  require every i, lot in records {
+    sources[i] == own_source(is_on_last_day(records, as_of, lot), i)
+  }
 
-  claim are_sound(records, sources)
+  claim are_sound(records, as_of, sources)
 
   prove every lot in records { has_chain(records, :one_way, lot.id.key, lot.id.key) } by {
     chains.begin(records, :one_way, lot.id.key)
   }
 }
 
-proof fn merge_is_sound(records: [Lot], sources: [Sources], at: Size, next: Size) {
-  require are_sound(records, sources), at < records.size, next < records.size
+proof fn merge_is_sound(records: [Lot], as_of: Date?, sources: [Sources], at: Size, next: Size) {
+  require are_sound(records, as_of, sources), at < records.size, next < records.size
   require any id in records[at].earlier { id.key == records[next].id.key }
 
-  claim are_sound(records, sources.with_item_at(next, sources[next].merged(sources[at])))
+  claim are_sound(records, as_of, sources.with_item_at(next, sources[next].merged(sources[at])))
 
   spec from = records[at].id.key
   spec to = records[next].id.key
   prove every sale in 0..records.size {
-    if sale_leads_to(records, sale, from) { sale_leads_to(records, sale, to) }
+    if sale_leads_to(records, as_of, sale, from) { sale_leads_to(records, as_of, sale, to) }
   } by {
     chains.extend(records, :one_way, records[sale].id.key, from, to)
   }
 }
 
-proof fn sources_are_exact(records: [Lot], sources: [Sources], by_key: Map<Text, Size>) {
-  require have_distinct_ids(records), are_sound(records, sources)
+proof fn sources_are_exact(
+  records: [Lot],
+  as_of: Date?,
+  sources: [Sources],
+  by_key: Map<Text, Size>,
+) {
+  require have_distinct_ids(records), are_sound(records, as_of, sources)
   require every i, lot in records { by_key.get(lot.id.key) == i }
   require every i, lot in records { is_passed_on(sources, by_key, i, lot.earlier) }
 
   claim every i, lot in records {
-    if is_on_last_day(records, lot) { (sources[i] is :several_sales) == is_led_to(records, lot) }
+    if is_on_last_day(records, as_of, lot) {
+      (sources[i] is :several_sales) == is_led_to(records, as_of, lot)
+    }
   }
 
   prove every sale in 0..records.size {
     every i, lot in records {
-      if sale_leads_to(records, sale, lot.id.key) { sources[i].includes(sale) }
+      if sale_leads_to(records, as_of, sale, lot.id.key) { sources[i].includes(sale) }
     }
   } by {
     chains.follow(

@@ -1,29 +1,31 @@
 // The lemmas that the claims in withdrawn_lots.stet are proved by.
 part of appraisal
 
-proof fn same_latest_sales(a: [Lot], b: [Lot]) {
-  require sales(a) == sales(b)
-  require have_same_chains(a, b, :one_way), have_same_chains(a, b, :both_ways)
+proof fn same_latest_sales(a: [Lot], b: [Lot], as_of: Date?) {
+  require sales(a, as_of) == sales(b, as_of)
+  require have_same_chains(a, b, as_of, :one_way), have_same_chains(a, b, as_of, :both_ways)
 
   claim every lot in a {
-    pieces.is_latest_sale(a, lot) == pieces.is_latest_sale(b, lot)
+    pieces.is_latest_sale(a, as_of, lot) == pieces.is_latest_sale(b, as_of, lot)
   }
 
   prove every lot in b {
-    if lot.outcome is :sold(_) { sales(a).has(lot) and a.has(lot) }
+    if lot.is_sold_by(as_of) { sales(a, as_of).has(lot) and a.has(lot) }
   }
 
-  prove every lot in sales(a) {
-    pieces.is_on_last_day(a, lot) == pieces.is_on_last_day(b, lot)
+  prove every lot in sales(a, as_of) {
+    pieces.is_on_last_day(a, as_of, lot) == pieces.is_on_last_day(b, as_of, lot)
   }
 
-  prove every lot in sales(a) { pieces.is_led_to(a, lot) == pieces.is_led_to(b, lot) }
+  prove every lot in sales(a, as_of) {
+    pieces.is_led_to(a, as_of, lot) == pieces.is_led_to(b, as_of, lot)
+  }
 }
 
-proof fn same_totals(a: [Lot], of_a: [Treatment], b: [Lot], of_b: [Treatment]) {
-  require of_a.size == a.size, of_b.size == b.size, sales(a) == sales(b)
-  require every i, lot in a { lot.outcome is :sold(_) or of_a[i] is not :counted(_) }
-  require every j, lot in b { lot.outcome is :sold(_) or of_b[j] is not :counted(_) }
+proof fn same_totals(a: [Lot], of_a: [Treatment], b: [Lot], of_b: [Treatment], as_of: Date?) {
+  require of_a.size == a.size, of_b.size == b.size, sales(a, as_of) == sales(b, as_of)
+  require every i, lot in a { lot.is_sold_by(as_of) or of_a[i] is not :counted(_) }
+  require every j, lot in b { lot.is_sold_by(as_of) or of_b[j] is not :counted(_) }
   require every i in 0..a.size {
     every j in 0..b.size {
       if a[i] == b[j] { of_a[i].counted_total() == of_b[j].counted_total() }
@@ -37,39 +39,46 @@ proof fn same_totals(a: [Lot], of_a: [Treatment], b: [Lot], of_b: [Treatment]) {
 
   i = a.size - 1
   j = b.size - 1
-  if i >= 0 and a[i].outcome is not :sold(_) {
-    same_totals(a[..i], of_a[..i], b, of_b)
-  } else if j >= 0 and b[j].outcome is not :sold(_) {
-    same_totals(a, of_a, b[..j], of_b[..j])
+  if i >= 0 and not a[i].is_sold_by(as_of) {
+    same_totals(a[..i], of_a[..i], b, of_b, as_of)
+  } else if j >= 0 and not b[j].is_sold_by(as_of) {
+    same_totals(a, of_a, b[..j], of_b[..j], as_of)
   } else if i >= 0 and j >= 0 {
-    same_totals(a[..i], of_a[..i], b[..j], of_b[..j])
+    same_totals(a[..i], of_a[..i], b[..j], of_b[..j], as_of)
   }
 }
 
-proof fn same_sales(a: [Lot], b: [Lot]) {
+proof fn same_sales(a: [Lot], b: [Lot], as_of: Date?) {
   require a.size == b.size
   require every i, lot in a {
-    b[i] == lot or (lot.outcome is not :sold(_) and b[i].outcome is not :sold(_))
+    b[i] == lot or (not lot.is_sold_by(as_of) and not b[i].is_sold_by(as_of))
   }
 
-  claim sales(a) == sales(b)
+  claim sales(a, as_of) == sales(b, as_of)
 
-  if a.size > 0 { same_sales(a[..a.size - 1], b[..a.size - 1]) }
+  if a.size > 0 { same_sales(a[..a.size - 1], b[..a.size - 1], as_of) }
 }
 
-proof fn same_references(a: [Lot], b: [Lot]) {
+proof fn same_references(a: [Lot], b: [Lot], as_of: Date?) {
   require every from: Text {
     every to: Text { refers(a, from, to) == refers(b, from, to) }
   }
 
-  claim every way: Way { have_same_chains(a, b, way) } by {
+  claim every way: Way { have_same_chains(a, b, as_of, way) } by {
     chains.carry_over(a, b, way)
     chains.carry_over(b, a, way)
   }
 }
 
 // `all` has one reference more than `rest`, from `end`, which is in no other.
-proof fn same_chains_without(all: [Lot], rest: [Lot], end: Str, named: Str, way: Way) {
+proof fn same_chains_without(
+  all: [Lot],
+  rest: [Lot],
+  as_of: Date?,
+  end: Str,
+  named: Str,
+  way: Way,
+) {
   require every from: Text {
     every to: Text {
       refers(all, from, to) == (refers(rest, from, to) or (from == end and to == named))
@@ -80,13 +89,13 @@ proof fn same_chains_without(all: [Lot], rest: [Lot], end: Str, named: Str, way:
     not refers(rest, end, other) and not refers(rest, other, end)
   }
 
-  require every lot in sales(all) { lot.id.key != end }
+  require every lot in sales(all, as_of) { lot.id.key != end }
 
-  claim have_same_chains(all, rest, way)
+  claim have_same_chains(all, rest, as_of, way)
 
   chains.carry_over(rest, all, way)
-  prove every from in sales(all) {
-    every to in sales(all) {
+  prove every from in sales(all, as_of) {
+    every to in sales(all, as_of) {
       if has_chain(all, way, from.id.key, to.id.key) {
         has_chain(rest, way, from.id.key, to.id.key)
       }
