@@ -29,6 +29,13 @@ pub data Entry {
 
 pub fn Entry.is_sold(self) -> Bool { @status is not (:withdrawn | :unsold) }
 
+// The options that vary from test to test.
+pub data Request { as_of: Day? = none }
+
+pub fn Entry.is_later(self, request: Request) -> Bool {
+  @is_sold() and request.as_of is some(day) and @day > day
+}
+
 pub fn Entry.targets(self) -> List<Int> {
   [@earlier, @also_earlier].filter_map(at => at.map(k => Int(k)))
 }
@@ -163,8 +170,9 @@ pub fn spread(entries: [Entry], start: Int, both_ways: Bool) -> Set<Int> {
 
 // NOTES.md: "Among the sales on a piece's last day, one that no other's references lead to comes
 // later, and after that the id that sorts last."
-fn latest_sale(entries: [Entry], at: Int) -> Int {
-  sales = spread(entries, at, true).keys().filter(k => k < entries.size and entries[k].is_sold())
+fn latest_sale(entries: [Entry], at: Int, request: Request) -> Int {
+  records = spread(entries, at, true).keys().filter(k => k < entries.size)
+  sales = records.filter(k => entries[k].is_sold() and not entries[k].is_later(request))
   latest = sales.max_by(k => {
     rivals = sales.filter(other => other != k and entries[other].day == entries[k].day)
     is_led_to = rivals.any(other => spread(entries, other, false).has(k))
@@ -199,7 +207,7 @@ fn summary(totals: [Int], range: [Int], record_count: Int) -> List<Text> {
   ]
 }
 
-fn explain(entries: [Entry], at: Int, range: [Int]) -> List<Text> {
+fn explain(entries: [Entry], at: Int, range: [Int], request: Request) -> List<Text> {
   entry = entries[at]
   if not entry.is_sold() {
     why = if entry.status is :withdrawn { "withdrawn from the auction" } else { "it didn't sell" }
@@ -207,7 +215,8 @@ fn explain(entries: [Entry], at: Int, range: [Int]) -> List<Text> {
     return ["Left out: {why}. Its listed figure, {figure(entry.cents)}, is ignored."]
   }
 
-  latest = latest_sale(entries, at)
+  if entry.is_later(request) { return ["Left out: it sold after the valuation date."] }
+  latest = latest_sale(entries, at, request)
   resold = "Left out: the same piece's latest sale is {id(latest)}, on {date(entries[latest].day)}."
   (total, steps) = restate(entry) catch e {
     if latest == at { return ["Left out: {e.reason}."] }
@@ -220,17 +229,20 @@ fn explain(entries: [Entry], at: Int, range: [Int]) -> List<Text> {
 }
 
 // Returns the report's paragraphs, apart from its cautions: the summary, and one for each record.
-pub fn paragraphs(entries: [Entry]) -> List<Text> {
+pub fn paragraphs(entries: [Entry], request: Request) -> List<Text> {
   var totals = List<Int>()
   for at, entry in entries {
-    if not entry.is_sold() or latest_sale(entries, at) != at { continue }
+    if not entry.is_sold() or entry.is_later(request) { continue }
+    if latest_sale(entries, at, request) != at { continue }
     (total, _) = restate(entry) catch _ { continue }
     totals.push(total)
   }
 
   totals.sort()
   range = pared(totals, totals.size / 2)
-  var found: List<Text> = [summary(totals, range, entries.size).join("\n")]
+  var top = summary(totals, range, entries.size)
+  if request.as_of is some(day) { top.push("As of:       {date(day)}") }
+  var found: List<Text> = [top.join("\n")]
   for at, entry in entries {
     heading = if entry.is_sold() {
       "{id(at)}  {date(entry.day)}  {entry.house.name}"
@@ -238,7 +250,7 @@ pub fn paragraphs(entries: [Entry]) -> List<Text> {
       id(at)
     }
 
-    found.push("{heading}\n  {explain(entries, at, range).join("\n  ")}")
+    found.push("{heading}\n  {explain(entries, at, range, request).join("\n  ")}")
   }
 
   found

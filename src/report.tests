@@ -1,11 +1,11 @@
 // Compares the way from CSV to report with a slow, plain model.
 import random
-import ./model { Entry, Status, Target }
+import ./model { Day, Entry, Request, Status, Target }
 import ./premiums
 import ./rates
 import ./samples
 
-fn model_footing() -> Footing {
+fn model_footing(request: Request) -> Footing {
   tier_lines = model.tiers.map(tier => {
     since = if tier.since == 0 { "" } else { model.date(tier.since) }
     "{tier.house.name},{tier.code},{since},{model.figure(tier.above)},{tier.percent}"
@@ -18,6 +18,7 @@ fn model_footing() -> Footing {
     premiums: premiums.read("house,currency,since,above,percent\n{tier_lines.join("\n")}"),
     rates: rates.read("date,from,to,rate\n{rate_lines.join("\n")}"),
     max_rate_age: 1,
+    as_of: request.as_of.map(day => samples.date(model.date(day))),
   }
 }
 
@@ -35,16 +36,16 @@ fn lines_for(entries: [Entry]) -> List<Text> {
 }
 
 // Returns the report's paragraphs, apart from the cautions, which have their own tests.
-fn report_on(lines: [Text]) -> List<Text> {
-  footing = model_footing()
+fn report_on(lines: [Text], request: Request = Request {}) -> List<Text> {
+  footing = model_footing(request)
   records = samples.records(lines.map(line => line[..]))
   report = write(records, appraisal.appraise(records, footing), footing)
   paragraphs = report.trim_suffix("\n").split_text("\n\n").map(paragraph => Text(paragraph))
   paragraphs.filter(paragraph => not paragraph.starts_with("Cautions\n"))
 }
 
-fn expect_as_modeled(entries: [Entry]) {
-  expect report_on(lines_for(entries)) == model.paragraphs(entries)
+fn expect_as_modeled(entries: [Entry], request: Request = Request {}) {
+  expect report_on(lines_for(entries), request) == model.paragraphs(entries, request)
 }
 
 fn sale_for(cents: u16) -> Entry {
@@ -197,4 +198,28 @@ test "a sale doesn't count if one on its day calls it earlier, unless they run i
   if pairs.any(((later, earlier)) => pairs.has((earlier, later))) { return }
   paragraphs = report_on(lines_for(entries))
   for (_, earlier) in pairs { expect not paragraphs[earlier + 1].contains("Counted at") }
+}
+
+test "a report as of a date matches the model" (generated: List<Entry>, as_of: Day) {
+  expect_as_modeled(generated.first_items(12), Request { as_of })
+}
+
+test "so do three records, of which one is later, however they refer to each other" {
+  var entries = each_trio()
+  entries[each(0..3)].day = 3
+  expect_as_modeled(entries, Request { as_of: 2 })
+}
+
+test "a later sale might as well have been withdrawn" (generated: List<Entry>, as_of: Day) {
+  entries = generated.first_items(12)
+  withdrawn = entries.map(entry => {
+    if entry.day > as_of { Entry { ..entry, status: :withdrawn } } else { entry }
+  })
+
+  dated = report_on(lines_for(entries), Request { as_of })
+  undated = report_on(lines_for(withdrawn))
+  expect dated[0] == "{undated[0]}\nAs of:       {model.date(as_of)}"
+  for at, entry in entries {
+    if entry.day <= as_of { expect dated[at + 1] == undated[at + 1] }
+  }
 }
