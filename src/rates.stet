@@ -149,9 +149,13 @@ pub fn read(text: Str) -> Rates {
 fn read_quote(row: Row) -> Quote {
   base = row.currency("from")
   counter = row.currency("to")
-  number = money.parse_decimal<Ratio>(row.text("rate"))
-  rate = (if number is some(value) { Rate.of(value) } else { none })
-    else fail row.unexpected("rate", "a number such as 1.2745, above 0 and with at most 12 places")
+  rate = read_rate(row, "rate")
   if base == counter and rate != 1 { fail row.mistake("from and to are the same currency") }
   Quote { date: row.date("date"), base, counter, rate }
+}
+
+pub fn read_rate(row: Row, column: Str) -> Rate {
+  number = money.parse_decimal<Ratio>(row.text(column))
+  (if number is some(value) { Rate.of(value) } else { none })
+    else fail row.unexpected(column, "a number such as 1.2745, above 0 and with at most 12 places")
 }
