@@ -58,7 +58,9 @@ pub fn appraise(records: [Lot], footing: Footing) -> Appraisal {
   // A sale after the valuation date is always left out for that reason, so it never counts.
   claim every i, lot in records {
     (result.treatments[i] is :sold_later)
-      == (lot.outcome is :sold(sale) and footing.as_of is some(as_of) and sale.date > as_of)
+      == (lot.outcome is :sold(sale)
+        and footing.valuation is some(valuation)
+        and sale.date > valuation.date)
   }
 
   // Every other record is left out for a reason that's true of it.
@@ -67,7 +69,7 @@ pub fn appraise(records: [Lot], footing: Footing) -> Appraisal {
       :counted(_) => true
       :unpriced(gap) => lot.outcome is :sold(sale) and pricing.has_gap(sale, footing, gap)
       :resold(_, priced) => lot.outcome is :sold(sale) and pricing.is_right(sale, footing, priced)
-      :sold_later => lot.outcome is :sold(_) and not lot.is_sold_by(footing.as_of)
+      :sold_later => lot.outcome is :sold(_) and not lot.is_sold_by(footing.as_of())
       :withdrawn(listed) => lot.outcome == :withdrawn(listed)
       :unsold(listed) => lot.outcome == :unsold(listed)
     }
@@ -90,7 +92,7 @@ pub fn appraise(records: [Lot], footing: Footing) -> Appraisal {
     every j, b in records {
       if result.treatments[i] is :counted(_) and are_one_piece(records, a, b) and j != i {
         result.treatments[j] is not :counted(_)
-          and if a.outcome is :sold(counted) and b.sale_by(footing.as_of) is some(other) {
+          and if a.outcome is :sold(counted) and b.sale_by(footing.as_of()) is some(other) {
             other.date <= counted.date
           }
       }
@@ -101,7 +103,7 @@ pub fn appraise(records: [Lot], footing: Footing) -> Appraisal {
   claim if have_distinct_ids(records) {
     every i, lot in records {
       (result.treatments[i] is :counted(_) | :unpriced(_))
-        == pieces.is_latest_sale(records, footing.as_of, lot)
+        == pieces.is_latest_sale(records, footing.as_of(), lot)
     }
   }
 
@@ -109,7 +111,7 @@ pub fn appraise(records: [Lot], footing: Footing) -> Appraisal {
   claim every i, lot in records {
     (result.treatments[i] is :counted(_))
       == (lot.outcome is :sold(sale)
-        and pieces.standings(records, footing.as_of)[i].latest == i
+        and pieces.standings(records, footing.as_of())[i].latest == i
         and pricing.restate(sale, footing) is :priced(_))
   }
 
@@ -120,7 +122,7 @@ pub fn appraise(records: [Lot], footing: Footing) -> Appraisal {
     }
   }
 
-  standings = pieces.standings(records, footing.as_of)
+  standings = pieces.standings(records, footing.as_of())
   treatments = List.filled_by(records.size, i => treat(records[i], i, standings[i].latest, footing))
   Appraisal { treatments, range: estimate.of(treatments.filter_map(each => each.counted_total())) }
 }
@@ -131,7 +133,7 @@ fn treat(lot: Lot, position: Size, latest_sale: Size?, footing: Footing) -> Trea
     :withdrawn(listed) => :withdrawn(listed)
     :unsold(listed) => :unsold(listed)
     :sold(sale) => {
-      if not sale.is_made_by(footing.as_of) { return :sold_later }
+      if not sale.is_made_by(footing.as_of()) { return :sold_later }
       latest = latest_sale else panic("a piece that sold has a latest sale")
       priced = pricing.restate(sale, footing)
       if latest != position { return :resold(latest, priced) }

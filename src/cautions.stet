@@ -8,9 +8,9 @@ import ./pricing { Footing }
 
 pub fn list(records: [Lot], outcome: Appraisal, footing: Footing) -> List<Text> {
   positions = pieces.positions(records)
-  standings = pieces.standings(records, footing.as_of)
+  standings = pieces.standings(records, footing.as_of())
   about_range(outcome)
-    + about_unpriced(records, outcome)
+    + about_unpriced(records, outcome, footing)
     + about_suspected_resales(records, standings)
     + about_references(records, positions)
     + about_shared_missing_ids(records, positions)
@@ -32,13 +32,14 @@ fn about_range(outcome: Appraisal) -> List<Text> {
   found
 }
 
-fn about_unpriced(records: [Lot], outcome: Appraisal) -> List<Text> {
-  naming(
-    "Left out for want of a price, premium or rate",
-    records,
-    outcome,
-    each => each is :unpriced(_),
-  )
+fn about_unpriced(records: [Lot], outcome: Appraisal, footing: Footing) -> List<Text> {
+  wanted = if footing.indexing() is none {
+    "a price, premium or rate"
+  } else {
+    "a price, premium, rate or index level"
+  }
+
+  naming("Left out for want of {wanted}", records, outcome, each => each is :unpriced(_))
 }
 
 fn about_later_sales(records: [Lot], outcome: Appraisal) -> List<Text> {

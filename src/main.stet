@@ -4,6 +4,7 @@ import io
 import system
 import time { Date }
 import ./appraisal
+import ./levels
 import ./lots
 import ./money
 import ./premiums { Premiums }
@@ -11,16 +12,19 @@ import ./pricing { Footing }
 import ./rates { Rates }
 import ./report
 import ./sheet { Mistake }
+import ./valuation { Valuation }
 
 // Estimates an antique's value range from auction results, and shows how each was treated.
 data Options {
   // a CSV file with id, date, house, status, price, currency, basis, earlier and description
   sales: cli.File,
-  currency: Text,           // the currency of the range, such as USD
+  currency: Text,  // the currency of the range, such as USD
   premiums: AtMostOneFile,  // a CSV file with house, currency, since, above and percent
-  rates: AtMostOneFile,     // a CSV file with date, from, to and rate
+  rates: AtMostOneFile,  // a CSV file with date, from, to and rate
   max_rate_age: Size = 31,  // how many days before a sale its rate may be dated
-  as_of: Date?,             // the valuation date, after which no sale counts
+  as_of: Date?,  // the valuation date, after which no sale counts
+  index: AtMostOneFile,  // a CSV file with date and level, to bring prices up to the valuation date
+  max_index_age: Size = 366,  // how many days before a date its index level may be dated
 }
 
 // This is a List because cli would otherwise keep the last file, and drop the others unseen.
@@ -32,7 +36,9 @@ Options is cli.Cli {
   premiums as "-p --premiums FILE",
   rates as "-r --rates FILE",
   max_rate_age as "--max-rate-age DAYS",
-  as_of as "--as-of DATE"
+  as_of as "--as-of DATE",
+  index as "--index FILE",
+  max_index_age as "--max-index-age DAYS"
 }
 
 type BadInput { message: Text }
@@ -52,7 +58,24 @@ fn load_footing(options: Options) -> Footing {
     premiums: if options.premiums is [file] { load(file, premiums.read) } else { Premiums() },
     rates: if options.rates is [file] { load(file, rates.read) } else { Rates.of([]) },
     max_rate_age: options.max_rate_age,
-    as_of: options.as_of,
+    valuation: load_valuation(options),
+  }
+}
+
+fn load_valuation(options: Options) -> Valuation? {
+  [file] = options.index else return options.as_of.map(date => Valuation(date))
+  date = options.as_of else fail BadInput { message: "--as-of is needed with --index" }
+  index = load(file, text => levels.read(text, options.max_index_age))
+  Valuation.indexed(date, index) catch lack {
+    reason = match lack {
+      :no_level => "it has none on or before that day"
+      :stale_level(level) => {
+        limit = options.max_index_age.with_noun("day", "days")
+        "the last, of {level.date}, was more than {limit} old"
+      }
+    }
+
+    fail BadInput { message: "--index has no level for {date}: {reason}" }
   }
 }
 

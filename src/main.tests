@@ -437,3 +437,72 @@ test "a bad valuation date is refused" with scenarios {
     expect run.exit_code == 2 and run.stdout == "" and run.stderr.starts_with("comps: --as-of")
   })
 }
+
+test "with an index and only later sales, the summary gives the level" with scenarios {
+  with_tool(() => {
+    write_sales("""
+      A1,2025-01-01,Hale,sold,500.00,USD,total,,Oak chest
+      A2,2025-01-01,Hale,sold,900.00,USD,total,X9,Oak coffer
+      A3,2025-01-01,Hale,sold,700.00,USD,total,X9,Carved coffer
+      """)
+    write_file("index.csv", "date,level\n2024-12-31,1234.5")
+    run = run_command("sales.csv -c USD --as-of 2024-12-31 --index index.csv")
+    expect run == CommandResult {
+      ..reported("""
+        Value range: none, since no sale could be counted
+        Counted:     0 of 3 records
+        As of:       2024-12-31, at index level 1234.5 (2024-12-31)
+
+        Cautions
+          - A2 refers to X9, which isn't in the file. Check its spelling.
+          - A3 refers to X9, which isn't in the file. Check its spelling.
+          - A2, A3 are treated as one piece, since each refers to X9, which isn't in the file.
+          - Sold after the valuation date: A1, A2, A3.
+
+        A1  2025-01-01  Hale  Oak chest
+          Left out: it sold after the valuation date.
+
+        A2  2025-01-01  Hale  Oak coffer
+          Left out: it sold after the valuation date.
+
+        A3  2025-01-01  Hale  Carved coffer
+          Left out: it sold after the valuation date.
+        """),
+      exit_code: 1,
+    }
+  })
+}
+
+test "an index needs a valuation date, one file, and a level for that date" with scenarios {
+  with_tool(() => {
+    write_sales("A1,2020-01-01,Hale,sold,1000.00,USD,total,,Oak chest")
+    write_file("index.csv", "date,level\n2020-01-01,100\n2021-01-03,110")
+    indexed = "sales.csv -c USD --index index.csv"
+    expect run_command(indexed) == refused("--as-of is needed with --index")
+    expect run_command("{indexed} --as-of 2020-06-30 --index=index.csv")
+      == refused("--index: can only be given once (see --help)")
+    expect run_command("{indexed} --as-of 2019-12-31")
+      == refused("--index has no level for 2019-12-31: it has none on or before that day")
+    expect run_command("{indexed} --as-of 2021-01-02") == refused(
+      "--index has no level for 2021-01-02: the last, of 2020-01-01, was more than 366 days old"
+    )
+    expect run_command("{indexed} --as-of 2021-01-01").exit_code == 0
+    expect run_command("{indexed} --as-of 2021-01-02 --max-index-age 367").exit_code == 0
+  })
+}
+
+test "a mistake in the index names its file and line" with scenarios {
+  with_tool(() => {
+    write_file("index.csv", "date,level\n2020-01-01,100\n2020-01-01,100.0\n2020-01-01,101")
+    expect run_command(
+      "sales.csv -c USD --as-of {each("2020-06-30", "2019-06-30")} --index index.csv"
+    ) == refused("index.csv, line 4: line 2 has a different level for the same day")
+  })
+}
+
+test "a limit on a level's age does nothing without an index" with scenarios {
+  with_tool(() => {
+    expect run_command("{all_files} --max-index-age 0")
+      == CommandResult { stdout: example_report.utf8_lossy() }
+  })
+}

@@ -1,10 +1,13 @@
-// Restates a recorded price as the total that the buyer paid, in the appraiser's currency.
+// Restates a recorded price as the total that the buyer paid, in the appraiser's currency. With an
+// index, it then brings that up to the valuation date.
 import time { Date }
+import ./levels { Lack, Level }
 import ./lots { Price, Sale }
 import ./money { Amount, Currency, Money }
 import ./premiums { Premiums, Terms }
 import ./rates { Quote, Rates }
 import ./schedule { Band, Schedule }
+import ./valuation { Indexing, Valuation }
 
 // What every price is restated by.
 pub data Footing {
@@ -12,7 +15,17 @@ pub data Footing {
   premiums: Premiums,
   rates: Rates,
   max_rate_age: Size,
-  as_of: Date? = none,  // the valuation date
+  valuation: Valuation? = none,
+}
+
+pub fn Footing.as_of(self) -> Date? { @valuation?.date }
+
+pub fn Footing.indexing(self) -> read Indexing? {
+  if @valuation is some(valuation) and valuation.indexing is some(indexing) {
+    indexing
+  } else {
+    none
+  }
 }
 
 // Each step from the recorded price to the total, kept so that the report can show it.
@@ -21,7 +34,9 @@ pub data Working {
   premium: Premium?,  // none if the recorded price includes it
   paid: Amount,       // in the sale's own currency
   quote: Quote?,      // none if that's the appraiser's currency
-  total: Amount,
+  converted: Amount,  // in the appraiser's currency
+  level: Level?,      // the sale date's, or none if there's no index
+  total: Amount,      // the price that counts
 }
 
 pub data Premium { amount: Amount, bands: List<Band> }
@@ -35,21 +50,39 @@ pub type Gap =
   | stale_rate(Quote)
   | too_large
   | rounds_to_zero
+  | unindexed(Lack)
+  | adjusts_to_zero
 
 pub type Pricing = priced(Working) | unpriced(Gap)
 
 pub fn restate(sale: Sale, footing: Footing) -> Pricing {
   claim is_right(sale, footing, result)
 
-  // A total in the right currency needs nothing else, and is taken as it is.
+  // A total in the right currency needs nothing else, and is taken as it is, until it's adjusted.
   claim if sale.price is some(price)
       and price.basis is :total
       and price.currency == footing.currency {
-    result is :priced(working) and working.total == price.amount
+    match result {
+      :priced(working) => working.converted == price.amount
+        and (footing.indexing() is not none or working.total == price.amount)
+      :unpriced(_) => footing.indexing() is not none
+    }
   }
 
   working = work_out(sale, footing) catch gap { return :unpriced(gap) }
-  if working.total == 0 { :unpriced(:rounds_to_zero) } else { :priced(working) }
+  if working.converted == 0 { return :unpriced(:rounds_to_zero) }
+  indexing = footing.indexing() else return :priced(working)
+  adjust(working, sale.date, indexing)
+}
+
+fn adjust(take working: Working, date: Date, indexing: Indexing) -> Pricing {
+  level = indexing.index.level_on(date) catch lack { return :unpriced(:unindexed(lack)) }
+  total = levels.adjust(working.converted, level, indexing.target) else return :unpriced(:too_large)
+  if total == 0 {
+    :unpriced(:adjusts_to_zero)
+  } else {
+    :priced(Working { ..working, level, total })
+  }
 }
 
 // The premium is added before converting, because a house's tiers are in the sale's currency.
@@ -58,12 +91,20 @@ fn work_out(sale: Sale, footing: Footing) -> Working {
   premium = premium_to_add(sale, recorded, footing.premiums)
   paid = Money(recorded.amount).checked_add(premium?.amount else 0) else fail Gap.too_large
   if recorded.currency == footing.currency {
-    return Working { recorded, premium, paid, quote: none, total: paid }
+    return Working {
+      recorded,
+      premium,
+      paid,
+      quote: none,
+      converted: paid,
+      level: none,
+      total: paid,
+    }
   }
 
   quote = usable_quote(recorded.currency, sale.date, footing)
-  total = quote.convert(paid, recorded.currency) else fail Gap.too_large
-  Working { recorded, premium, paid, quote, total }
+  converted = quote.convert(paid, recorded.currency) else fail Gap.too_large
+  Working { recorded, premium, paid, quote, converted, level: none, total: converted }
 }
 
 fn premium_to_add(sale: Sale, price: Price, premiums: Premiums) -> Premium? {
@@ -84,8 +125,9 @@ fn usable_quote(currency: Currency, date: Date, footing: Footing) -> Quote {
   quote
 }
 
-// A sale is either restated, or left out for a reason that's true. So if it has a price, a premium
-// and a rate that can be used, and its total is at least a cent and can be held, it's priced.
+// A sale is either restated, or left out for a reason that's true. So if it has a price, a premium,
+// a rate and a level that can be used, and its total is at least a cent and can be held, it's
+// priced.
 pub spec fn is_right(sale: Sale, footing: Footing, pricing: Pricing) -> Bool {
   match pricing {
     :priced(working) => is_restated(sale, footing, working) and working.total > 0
@@ -94,6 +136,11 @@ pub spec fn is_right(sale: Sale, footing: Footing, pricing: Pricing) -> Bool {
 }
 
 pub spec fn is_restated(sale: Sale, footing: Footing, working: Working) -> Bool {
+  is_as_paid(sale, footing, working) and is_adjusted_once(sale, footing, working)
+}
+
+// True if the steps before the index are right.
+spec fn is_as_paid(sale: Sale, footing: Footing, working: Working) -> Bool {
   sale.price == working.recorded
     and has_premium_once(sale, footing.premiums, working)
     and is_converted(sale, footing, working)
@@ -123,13 +170,28 @@ spec fn is_due(premium: Premium, sale: Sale, price: Price, premiums: Premiums) -
 spec fn is_converted(sale: Sale, footing: Footing, working: Working) -> Bool {
   currency = working.recorded.currency
   if currency == footing.currency {
-    return working.quote is none and working.total == working.paid
+    return working.quote is none and working.converted == working.paid
   }
 
   working.quote is some(quote)
     and footing.rates.is_newest(quote, currency, footing.currency, sale.date)
     and time.days_between(quote.date, sale.date) <= footing.max_rate_age
-    and working.total.units == quote.converted_units(working.paid.units, currency)
+    and working.converted.units == quote.converted_units(working.paid.units, currency)
+}
+
+// The level that's shown is the one that was used, and with no index nothing is adjusted.
+spec fn is_adjusted_once(sale: Sale, footing: Footing, working: Working) -> Bool {
+  valuation = footing.valuation else return is_unadjusted(working)
+  indexing = valuation.indexing else return is_unadjusted(working)
+  working.level is some(level)
+    and indexing.index.gives(level, sale.date)
+    and indexing.index.gives(indexing.target, valuation.date)
+    and working.total.units
+      == levels.adjusted_units(working.converted.units, level, indexing.target)
+}
+
+spec fn is_unadjusted(working: Working) -> Bool {
+  working.level is none and working.total == working.converted
 }
 
 pub spec fn has_gap(sale: Sale, footing: Footing, gap: Gap) -> Bool {
@@ -149,7 +211,7 @@ pub spec fn has_gap(sale: Sale, footing: Footing, gap: Gap) -> Bool {
     :stale_rate(quote) => is_foreign
       and footing.rates.is_newest(quote, price.currency, footing.currency, sale.date)
       and time.days_between(quote.date, sale.date) > footing.max_rate_age
-    :too_large => match price.basis {
+    :too_large => adjusts_to(sale, footing, units => units > Int.max_value()) or match price.basis {
       :total => is_too_large(price.amount.units, price.currency, sale.date, footing)
       :hammer => any premium: Premium {
         is_due(premium, sale, price, footing.premiums)
@@ -163,7 +225,21 @@ pub spec fn has_gap(sale: Sale, footing: Footing, gap: Gap) -> Bool {
       :unknown => false
     }
     :rounds_to_zero => any working: Working {
-      is_restated(sale, footing, working) and working.total == 0
+      is_as_paid(sale, footing, working) and working.converted == 0
+    }
+    :unindexed(lack) => footing.indexing() is some(indexing)
+      and indexing.index.lacks(lack, sale.date)
+      and any working: Working { is_as_paid(sale, footing, working) and working.converted > 0 }
+    :adjusts_to_zero => adjusts_to(sale, footing, units => units == 0)
+  }
+}
+
+// True if the sale has no gap before it's adjusted, and its adjusted price passes the test.
+spec fn adjusts_to(sale: Sale, footing: Footing, passes: fn(Int) -> Bool) -> Bool {
+  footing.indexing() is some(indexing) and any working: Working {
+    is_as_paid(sale, footing, working) and working.converted > 0 and any level: Level {
+      indexing.index.gives(level, sale.date)
+        and passes(levels.adjusted_units(working.converted.units, level, indexing.target))
     }
   }
 }

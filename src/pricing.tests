@@ -31,3 +31,29 @@ test "a total too large to hold is a gap, and not a crash" {
   expect restated("2026-01-01", "90000000000000000,GBP,{each("hammer", "total")}")
     == :unpriced(:too_large)
 }
+
+// Restates a sale as of the end of 2026, when the index stands at 150.
+fn indexed(date: Str, price: Str) -> Pricing {
+  index = levels.read("date,level\n2020-01-01,1000\n2026-01-01,100\n2026-12-01,150", 366)
+  valuation = Valuation.indexed(samples.date("2026-12-31"), index)
+  records = samples.records(["a,{date},A,sold,{price},,"])
+  restate(records[0].sale() else panic("it sold"), Footing { ..samples.footing(), valuation })
+}
+
+test "the index applies after the premium and the conversion" {
+  expect indexed("2026-01-01", each("2000,GBP,hammer", "2450,GBP,total"))
+    is :priced(Working { paid: 2450, converted: 4900, total: 7350, .. })
+}
+
+test "the index's gaps are looked for after the others" {
+  expect indexed("2019-12-31", "1,GBP,total") == :unpriced(:no_rate("GBP"))
+  expect indexed("2019-12-31", "1,USD,total") == :unpriced(:unindexed(:no_level))
+  expect indexed("2025-12-31", "1,USD,total") is :unpriced(:unindexed(:stale_level(_)))
+  expect indexed("2020-01-01", "0.03,USD,total") == :unpriced(:adjusts_to_zero)
+  expect indexed("2020-01-01", "0.04,USD,total") is :priced(Working { total: 0.01, .. })
+}
+
+test "an adjusted price too large to hold is a gap too" {
+  expect indexed("2026-01-01", "90000000000000000,USD,total") == :unpriced(:too_large)
+  expect indexed("2026-12-01", "90000000000000000,USD,total") is :priced(_)
+}

@@ -6,7 +6,7 @@ import ./estimate { Estimate }
 import ./lots { Lot }
 import ./money { Amount, Currency }
 import ./pricing { Footing, Gap, Premium, Pricing, Working }
-import ./rates { Quote }
+import ./rates { Quote, Rate }
 
 pub fn write(records: [Lot], outcome: Appraisal, footing: Footing) -> Text {
   var lines = summary(outcome, footing.currency) + valuation_lines(footing)
@@ -28,6 +28,8 @@ pub fn write(records: [Lot], outcome: Appraisal, footing: Footing) -> Text {
 
 fn cash(amount: Amount, currency: Currency) -> Text { "{currency} {money.show(amount)}" }
 
+fn show_rate(rate: Rate) -> Text { rate.text().without_trailing_zeros() }
+
 fn summary(outcome: Appraisal, currency: Currency) -> List<Text> {
   totals = outcome.treatments.filter_map(each => each.counted_total())
   all_records = outcome.treatments.size.with_noun("record", "records")
@@ -48,8 +50,9 @@ fn summary(outcome: Appraisal, currency: Currency) -> List<Text> {
 }
 
 fn valuation_lines(footing: Footing) -> List<Text> {
-  date = footing.as_of else return []
-  ["As of:       {date}"]
+  date = footing.as_of() else return []
+  target = footing.indexing()?.target else return ["As of:       {date}"]
+  ["As of:       {date}, at index level {show_rate(target.value)} ({target.date})"]
 }
 
 fn heading(lot: Lot) -> Text {
@@ -104,7 +107,16 @@ fn steps(working: Working, footing: Footing) -> List<Text> {
   }
 
   if working.quote is some(quote) {
-    lines.push("{paid} = {cash(working.total, footing.currency)}, at {describe_quote(quote)}")
+    lines.push("{paid} = {cash(working.converted, footing.currency)}, at {describe_quote(quote)}")
+  }
+
+  if working.level is some(level) {
+    indexing = footing.indexing() else panic("only an index gives a level")
+    ratio = "{show_rate(indexing.target.value)} / {show_rate(level.value)}"
+    lines.push(
+      "{cash(working.converted, footing.currency)} x {ratio} = "
+        + "{cash(working.total, footing.currency)}, from the index level of {level.date}"
+    )
   }
 
   lines
@@ -118,7 +130,7 @@ fn describe_bands(premium: Premium) -> Text {
 }
 
 fn describe_quote(quote: Quote) -> Text {
-  "{quote.rate.text().without_trailing_zeros()} {quote.counter} per {quote.base} ({quote.date})"
+  "{show_rate(quote.rate)} {quote.counter} per {quote.base} ({quote.date})"
 }
 
 fn describe_gap(gap: Gap, footing: Footing) -> Text {
@@ -133,5 +145,12 @@ fn describe_gap(gap: Gap, footing: Footing) -> Text {
     }
     :too_large => "its total is too large to work out"
     :rounds_to_zero => "it converts to {cash(0, footing.currency)}"
+    :unindexed(:no_level) => "there's no index level on or before this date"
+    :unindexed(:stale_level(level)) => {
+      indexing = footing.indexing() else panic("only an index gives a level")
+      limit = indexing.index.max_age.with_noun("day", "days")
+      "the last index level, of {level.date}, was more than {limit} old"
+    }
+    :adjusts_to_zero => "it's adjusted to {cash(0, footing.currency)}"
   }
 }

@@ -4,6 +4,7 @@ import ./model { Day, Entry, Request, Status, Target }
 import ./premiums
 import ./rates
 import ./samples
+import ./valuation { Valuation }
 
 fn model_footing(request: Request) -> Footing {
   tier_lines = model.tiers.map(tier => {
@@ -18,7 +19,7 @@ fn model_footing(request: Request) -> Footing {
     premiums: premiums.read("house,currency,since,above,percent\n{tier_lines.join("\n")}"),
     rates: rates.read("date,from,to,rate\n{rate_lines.join("\n")}"),
     max_rate_age: 1,
-    as_of: request.as_of.map(day => samples.date(model.date(day))),
+    valuation: request.as_of.map(day => Valuation(samples.date(model.date(day)))),
   }
 }
 

@@ -4,6 +4,7 @@ import ./lots { Lot }
 import ./premiums
 import ./pricing { Footing }
 import ./rates
+import ./valuation { Valuation }
 
 // Dollars, with one house that charges 25% up to 1,000 and 20% above, and one rate for pounds.
 pub fn footing() -> Footing {
@@ -22,4 +23,6 @@ pub fn records(lines: [Str]) -> List<Lot> {
 
 pub fn date(text: Str) -> Date { Date.parse(text) else panic("that's a date") }
 
-pub fn footing_as_of(day: Str) -> Footing { Footing { ..footing(), as_of: date(day) } }
+pub fn footing_as_of(day: Str) -> Footing {
+  Footing { ..footing(), valuation: Valuation(date(day)) }
+}

@@ -12,15 +12,15 @@ pub spec fn sales(records: [Lot], as_of: Date?) -> [Lot] {
 pub proof fn only_sales_and_their_chains_matter(a: [Lot], b: [Lot], footing: Footing) {
   require have_distinct_ids(a),
     have_distinct_ids(b),
-    sales(a, footing.as_of) == sales(b, footing.as_of)
-  require have_same_chains(a, b, footing.as_of, :one_way),
-    have_same_chains(a, b, footing.as_of, :both_ways)
+    sales(a, footing.as_of()) == sales(b, footing.as_of())
+  require have_same_chains(a, b, footing.as_of(), :one_way),
+    have_same_chains(a, b, footing.as_of(), :both_ways)
 
   claim if appraise(a, footing) returns x and appraise(b, footing) returns y { x.range == y.range }
 
-  same_latest_sales(a, b, footing.as_of)
+  same_latest_sales(a, b, footing.as_of())
   if appraise(a, footing) returns x and appraise(b, footing) returns y {
-    same_totals(a, x.treatments, b, y.treatments, footing.as_of)
+    same_totals(a, x.treatments, b, y.treatments, footing.as_of())
   }
 }
 
@@ -37,16 +37,16 @@ pub proof fn what_it_lists_is_ignored(a: [Lot], b: [Lot], footing: Footing) {
   require have_distinct_ids(a), a.size == b.size
   require every i, lot in a {
     b[i] == lot
-      or (not lot.is_sold_by(footing.as_of)
-        and not b[i].is_sold_by(footing.as_of)
+      or (not lot.is_sold_by(footing.as_of())
+        and not b[i].is_sold_by(footing.as_of())
         and b[i].id == lot.id
         and b[i].earlier == lot.earlier)
   }
 
   claim if appraise(a, footing) returns x and appraise(b, footing) returns y { x.range == y.range }
 
-  same_sales(a, b, footing.as_of)
-  same_references(a, b, footing.as_of)
+  same_sales(a, b, footing.as_of())
+  same_references(a, b, footing.as_of())
   only_sales_and_their_chains_matter(a, b, footing)
 }
 
@@ -54,7 +54,7 @@ pub proof fn what_it_lists_is_ignored(a: [Lot], b: [Lot], footing: Footing) {
 // refers to nothing, or else it refers to one id and nothing refers to it.
 pub proof fn a_loose_end_is_ignored(all: [Lot], at: Size, rest: [Lot], footing: Footing) {
   require have_distinct_ids(all), at < all.size, rest == all.without(at)
-  require not all[at].is_sold_by(footing.as_of)
+  require not all[at].is_sold_by(footing.as_of())
   require all[at].earlier.is_empty()
     or (all[at].earlier.size == 1 and is_never_named(all, all[at].id.key))
 
@@ -63,13 +63,20 @@ pub proof fn a_loose_end_is_ignored(all: [Lot], at: Size, rest: [Lot], footing: 
   }
 
   if all[at].earlier.is_empty() {
-    same_references(all, rest, footing.as_of)
+    same_references(all, rest, footing.as_of())
   } else {
-    same_chains_without(all, rest, footing.as_of, all[at].id.key, all[at].earlier[0].key, :one_way)
     same_chains_without(
       all,
       rest,
-      footing.as_of,
+      footing.as_of(),
+      all[at].id.key,
+      all[at].earlier[0].key,
+      :one_way,
+    )
+    same_chains_without(
+      all,
+      rest,
+      footing.as_of(),
       all[at].id.key,
       all[at].earlier[0].key,
       :both_ways,

@@ -1,0 +1,17 @@
+// The day as of which a piece is valued, and the index, if any, that brings prices up to that day.
+import time { Date }
+import ./levels { Index, Level }
+
+pub type Valuation { pub readonly date: Date, pub readonly indexing: Indexing? }
+  // Prices are only ever brought to the valuation date's own level.
+  claim if @indexing is some(indexing) { indexing.index.gives(indexing.target, @date) }
+
+pub data Indexing { index: Index, target: Level }
+
+pub fn Valuation.new(date: Date) -> Valuation { Valuation { date, indexing: none } }
+
+// Fails with a levels.Lack if the index has no level for the date.
+pub fn Valuation.indexed(date: Date, take index: Index) -> Valuation {
+  target = index.level_on(date)
+  Valuation { date, indexing: Indexing { index, target } }
+}
