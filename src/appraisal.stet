@@ -27,12 +27,36 @@ pub fn Treatment.counted_total(self) -> Amount? {
   if self is :counted(working) { working.total } else { none }
 }
 
-// There's a treatment for each record, in the same order.
-pub data Appraisal { treatments: List<Treatment>, range: Estimate? }
+fn Treatment.unadjusted_total(self) -> Amount? {
+  claim if self is :counted(working) { result == working.converted } else { result is none }
+
+  if self is :counted(working) { working.converted } else { none }
+}
+
+pub data Appraisal {
+  treatments: List<Treatment>,  // one for each record, in the same order
+  range: Estimate?,
+  unadjusted: Estimate?,  // from the same sales before the index, or none if there's no index
+}
 
 pub fn appraise(records: [Lot], footing: Footing) -> Appraisal {
   claim result.treatments.size == records.size
   claim result.range == estimate.of(result.treatments.filter_map(each => each.counted_total()))
+
+  // With an index, the same method is also applied to what the counted sales' buyers paid.
+  claim result.unadjusted
+    == if footing.indexing() is none {
+      none
+    } else {
+      estimate.of(result.treatments.filter_map(each => each.unadjusted_total()))
+    }
+
+  claim if result.unadjusted is some(range) {
+    result.treatments.any(each => each is :counted(working) and working.converted == range.low)
+      and result.treatments.any(
+        each => each is :counted(working) and working.converted == range.high
+      )
+  }
 
   // Any counted sale gives a range, and its ends are the totals of counted sales.
   claim (result.range is not none) == result.treatments.any(each => each is :counted(_))
@@ -124,7 +148,10 @@ pub fn appraise(records: [Lot], footing: Footing) -> Appraisal {
 
   standings = pieces.standings(records, footing.as_of())
   treatments = List.filled_by(records.size, i => treat(records[i], i, standings[i].latest, footing))
-  Appraisal { treatments, range: estimate.of(treatments.filter_map(each => each.counted_total())) }
+  range = estimate.of(treatments.filter_map(each => each.counted_total()))
+  if footing.indexing() is none { return Appraisal { treatments, range, unadjusted: none } }
+  unadjusted = estimate.of(treatments.filter_map(each => each.unadjusted_total()))
+  Appraisal { treatments, range, unadjusted }
 }
 
 // A piece whose latest sale can't be priced doesn't fall back on an earlier one.

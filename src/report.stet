@@ -9,7 +9,7 @@ import ./pricing { Footing, Gap, Premium, Pricing, Working }
 import ./rates { Quote, Rate }
 
 pub fn write(records: [Lot], outcome: Appraisal, footing: Footing) -> Text {
-  var lines = summary(outcome, footing.currency) + valuation_lines(footing)
+  var lines = summary(outcome, footing.currency) + valuation_lines(outcome, footing)
   concerns = cautions.list(records, outcome, footing)
   if not concerns.is_empty() { lines.append(["", "Cautions"]) }
   for concern in concerns { lines.push("  - {concern}") }
@@ -49,10 +49,13 @@ fn summary(outcome: Appraisal, currency: Currency) -> List<Text> {
   ]
 }
 
-fn valuation_lines(footing: Footing) -> List<Text> {
+fn valuation_lines(outcome: Appraisal, footing: Footing) -> List<Text> {
   date = footing.as_of() else return []
   target = footing.indexing()?.target else return ["As of:       {date}"]
-  ["As of:       {date}, at index level {show_rate(target.value)} ({target.date})"]
+  as_of = "As of:       {date}, at index level {show_rate(target.value)} ({target.date})"
+  range = outcome.unadjusted else return [as_of]
+  ends = "{cash(range.low, footing.currency)} to {money.show(range.high)}"
+  [as_of, "Unadjusted:  {ends}, median {money.show(range.median)}"]
 }
 
 fn heading(lot: Lot) -> Text {
