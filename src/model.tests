@@ -29,8 +29,11 @@ pub data Entry {
 
 pub fn Entry.is_sold(self) -> Bool { @status is not (:withdrawn | :unsold) }
 
-// The options that vary from test to test.
-pub data Request { as_of: Day? = none }
+pub type Tenths = Int where 1 <= it <= 3000
+pub data Level { day: Day, tenths: Tenths }
+
+// The options that vary from test to test. There's no index if there are no levels.
+pub data Request { as_of: Day? = none, levels: List<Level> = [] }
 
 pub fn Entry.is_later(self, request: Request) -> Bool {
   @is_sold() and request.as_of is some(day) and @day > day
@@ -74,7 +77,9 @@ pub const rates: List<Rate> = [
   Rate { day: 4, from: "USD", to: "JPY", tenths: 300 },
 ]
 
-pub fn Rate.figure(self) -> Text { "{@tenths / 10}.{@tenths % 10}".trim_suffix(".0") }
+fn in_tenths(tenths: Int) -> Text { "{tenths / 10}.{tenths % 10}".trim_suffix(".0") }
+pub fn Rate.figure(self) -> Text { in_tenths(@tenths) }
+pub fn Level.figure(self) -> Text { in_tenths(@tenths) }
 
 type Unpriced { reason: Text }
 
@@ -152,6 +157,34 @@ fn restate(entry: Entry) -> (Int, List<Text>) {
   (total, steps)
 }
 
+// Looks back a day at a time. A level may be two days old.
+fn find_level(request: Request, last_day: Int) -> Level {
+  for day in reverse 0..last_day + 1 {
+    level = request.levels.first_where(each => each.day == day) else continue
+    if last_day - day <= 2 { return level }
+    fail Unpriced { reason: "the last index level, of {date(day)}, was more than 2 days old" }
+  }
+
+  fail Unpriced { reason: "there's no index level on or before this date" }
+}
+
+fn valuation_level(request: Request) -> Level {
+  day = request.as_of else panic("an index comes with a date")
+  find_level(request, day) catch _ { panic("that date has a level") }
+}
+
+// Returns the price that counts, and the lines that lead to it.
+fn adjust(entry: Entry, request: Request) -> (Int, List<Text>) {
+  (paid, steps) = restate(entry)
+  if request.levels.is_empty() { return (paid, steps) }
+  now = valuation_level(request)
+  then = find_level(request, entry.day)
+  total = nearest(paid * now.tenths, then.tenths)
+  if total == 0 { fail Unpriced { reason: "it's adjusted to USD 0.00" } }
+  sum = "USD {figure(paid)} x {now.figure()} / {then.figure()} = USD {figure(total)}"
+  (total, steps + ["{sum}, from the index level of {date(then.day)}"])
+}
+
 // Returns all the ids that references lead to from `start`, or also from, if `both_ways`.
 pub fn spread(entries: [Entry], start: Int, both_ways: Bool) -> Set<Int> {
   var found = Set.of([start]), size = 0
@@ -207,6 +240,19 @@ fn summary(totals: [Int], range: [Int], record_count: Int) -> List<Text> {
   ]
 }
 
+// `paid` has the counted sales' totals before adjusting, in order.
+fn valuation(paid: [Int], request: Request) -> List<Text> {
+  day = request.as_of else return []
+  if request.levels.is_empty() { return ["As of:       {date(day)}"] }
+  level = valuation_level(request)
+  as_of = "As of:       {date(day)}, at index level {level.figure()} ({date(level.day)})"
+  if paid.is_empty() { return [as_of] }
+  range = pared(paid, paid.size / 2)
+  middle = pared(paid, 0)
+  ends = "{figure(range[0])} to {figure(range[range.size - 1])}"
+  [as_of, "Unadjusted:  USD {ends}, median {figure(nearest(middle.sum(), middle.size))}"]
+}
+
 fn explain(entries: [Entry], at: Int, range: [Int], request: Request) -> List<Text> {
   entry = entries[at]
   if not entry.is_sold() {
@@ -218,7 +264,7 @@ fn explain(entries: [Entry], at: Int, range: [Int], request: Request) -> List<Te
   if entry.is_later(request) { return ["Left out: it sold after the valuation date."] }
   latest = latest_sale(entries, at, request)
   resold = "Left out: the same piece's latest sale is {id(latest)}, on {date(entries[latest].day)}."
-  (total, steps) = restate(entry) catch e {
+  (total, steps) = adjust(entry, request) catch e {
     if latest == at { return ["Left out: {e.reason}."] }
     return [resold, "It isn't restated, since {e.reason}."]
   }
@@ -230,18 +276,19 @@ fn explain(entries: [Entry], at: Int, range: [Int], request: Request) -> List<Te
 
 // Returns the report's paragraphs, apart from its cautions: the summary, and one for each record.
 pub fn paragraphs(entries: [Entry], request: Request) -> List<Text> {
-  var totals = List<Int>()
+  var totals = List<Int>(), paid = List<Int>()
   for at, entry in entries {
     if not entry.is_sold() or entry.is_later(request) { continue }
     if latest_sale(entries, at, request) != at { continue }
-    (total, _) = restate(entry) catch _ { continue }
+    (total, _) = adjust(entry, request) catch _ { continue }
     totals.push(total)
+    (unadjusted, _) = restate(entry) catch _ { panic("it was adjusted") }
+    paid.push(unadjusted)
   }
 
   totals.sort()
   range = pared(totals, totals.size / 2)
-  var top = summary(totals, range, entries.size)
-  if request.as_of is some(day) { top.push("As of:       {date(day)}") }
+  top = summary(totals, range, entries.size) + valuation(paid.sorted(), request)
   var found: List<Text> = [top.join("\n")]
   for at, entry in entries {
     heading = if entry.is_sold() {

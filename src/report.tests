@@ -1,26 +1,38 @@
 // Compares the way from CSV to report with a slow, plain model.
 import random
-import ./model { Day, Entry, Request, Status, Target }
+import ./levels
+import ./model { Day, Entry, Level, Request, Status, Target, Tenths }
 import ./premiums
 import ./rates
 import ./samples
 import ./valuation { Valuation }
 
-fn model_footing(request: Request) -> Footing {
-  tier_lines = model.tiers.map(tier => {
+// The files have only the rows that are dated up to `last_day`.
+fn model_footing(request: Request, last_day: Day) -> Footing {
+  tier_lines = model.tiers.filter(tier => tier.since <= last_day).map(tier => {
     since = if tier.since == 0 { "" } else { model.date(tier.since) }
     "{tier.house.name},{tier.code},{since},{model.figure(tier.above)},{tier.percent}"
   })
 
-  rate_lines =
-    model.rates.map(rate => "{model.date(rate.day)},{rate.from},{rate.to},{rate.figure()}")
+  rate_lines = model.rates
+    .filter(rate => rate.day <= last_day)
+    .map(rate => "{model.date(rate.day)},{rate.from},{rate.to},{rate.figure()}")
   Footing {
     currency: "USD",
     premiums: premiums.read("house,currency,since,above,percent\n{tier_lines.join("\n")}"),
     rates: rates.read("date,from,to,rate\n{rate_lines.join("\n")}"),
     max_rate_age: 1,
-    valuation: request.as_of.map(day => Valuation(samples.date(model.date(day)))),
+    valuation: model_valuation(request, last_day),
   }
+}
+
+fn model_valuation(request: Request, last_day: Day) -> Valuation? {
+  date = samples.date(model.date(try request.as_of))
+  if request.levels.is_empty() { return Valuation(date) }
+  lines = request.levels
+    .filter(level => level.day <= last_day)
+    .map(level => "{model.date(level.day)},{level.figure()}")
+  Valuation.indexed(date, levels.read("date,level\n{lines.join("\n")}", 2))
 }
 
 fn line_for(at: Int, entry: Entry) -> Text {
@@ -37,8 +49,8 @@ fn lines_for(entries: [Entry]) -> List<Text> {
 }
 
 // Returns the report's paragraphs, apart from the cautions, which have their own tests.
-fn report_on(lines: [Text], request: Request = Request {}) -> List<Text> {
-  footing = model_footing(request)
+fn report_on(lines: [Text], request: Request = Request {}, last_day: Day = 6) -> List<Text> {
+  footing = model_footing(request, last_day)
   records = samples.records(lines.map(line => line[..]))
   report = write(records, appraisal.appraise(records, footing), footing)
   paragraphs = report.trim_suffix("\n").split_text("\n\n").map(paragraph => Text(paragraph))
@@ -223,4 +235,54 @@ test "a later sale might as well have been withdrawn" (generated: List<Entry>, a
   for at, entry in entries {
     if entry.day <= as_of { expect dated[at + 1] == undated[at + 1] }
   }
+}
+
+type LevelAge = Int where 0 <= it <= 2
+
+// A valuation date, a level that's recent enough for it, and any others.
+data Market { as_of: Day, age: LevelAge, tenths: Tenths, others: List<Level> }
+
+fn Market.request(self) -> Request {
+  var found: List<Level> = [Level { day: max(@as_of - @age, 1), tenths: @tenths }]
+  for level in @others.first_items(4) {
+    if found.all(other => other.day != level.day) { found.push(level) }
+  }
+
+  Request { as_of: @as_of, levels: found }
+}
+
+test "a report with an index matches the model" (generated: List<Entry>, market: Market) {
+  expect_as_modeled(generated.first_items(12), market.request())
+}
+
+// Adjusting can change the order of the prices, so the two ranges may end at different sales.
+test "both ranges from many pieces match the model" (sales: List<(Day, u16)>, market: Market) {
+  entries = sales.first_items(16).map(((day, cents)) => Entry { ..sale_for(cents), day })
+  expect_as_modeled(entries, Market { ..market, as_of: each(market.as_of, 6) }.request())
+}
+
+test "the smallest adjusted prices match the model, on each day" {
+  small = Entry { ..sale_for(u16(each(1..=16))), day: each(1..=6), money: each(:dollars, :yen) }
+  request = Request {
+    as_of: 6,
+    levels: [Level { day: 2, tenths: 1000 }, Level { day: 6, tenths: 250 }],
+  }
+
+  expect_as_modeled([small, small, Entry { ..sale_for(900), day: 6, earlier: 1 }], request)
+}
+
+test "no price, rate, premium or level after the valuation date changes anything" (
+  generated: List<Entry>,
+  other: Entry,
+  market: Market,
+) {
+  entries = generated.first_items(12)
+  request = each(market.request(), Request { as_of: market.as_of })
+  changed = entries.map(entry => {
+    if not entry.is_later(request) { return entry }
+    Entry { ..entry, cents: other.cents, money: other.money, basis: other.basis }
+  })
+
+  expect report_on(lines_for(changed), request, last_day: market.as_of)
+    == report_on(lines_for(entries), request)
 }
