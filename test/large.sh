@@ -1,6 +1,6 @@
 #!/bin/sh
 # Runs the built program on far more than an appraiser would gather: 200,000 records, half of them
-# in one chain of references, and 100,000 rates.
+# in one chain of references, 100,000 rates, and as many index levels.
 set -eu
 
 awk 'BEGIN {
@@ -22,6 +22,21 @@ printf 'house,currency,since,above,percent\nAshby,GBP,,0,25\n' > premiums.csv
 grep -qF 'Value range: USD 62,502.50 to 187,500.00' out
 grep -qF 'Counted:     100,001 of 200,000 records' out
 test "$(grep -cF 'latest sale is link1,' out)" = 99999
+
+# The index doubles on the valuation date.
+awk -F, 'NR == 1 { print "date,level" } NR > 1 { print $1 "," ($1 == "2026-02-01" ? 200 : 100) }' \
+  rates.csv > index.csv
+"$PROGRAM" sales.csv -c USD -p premiums.csv -r rates.csv --as-of 2026-02-01 --index index.csv > out
+grep -qF 'Value range: USD 125,005.00 to 375,000.00' out
+grep -qF 'Unadjusted:  USD 62,502.50 to 187,500.00' out
+test "$(grep -cF ' x 200 / 100 = ' out)" = 200000
+
+# As of the day before the sales, they're all left out.
+code=0
+"$PROGRAM" sales.csv -c USD --as-of 2026-01-27 --index index.csv > out || code=$?
+test "$code" = 1
+grep -qF 'Sold after the valuation date: lone1, link1, lone2,' out
+test "$(grep -cF 'it sold after the valuation date.' out)" = 200000
 
 # As many again, all on one day and joined by one missing id, with every other one worth nothing.
 awk 'BEGIN {
