@@ -65,7 +65,7 @@ pub fn appraise(records: [Lot], footing: Footing) -> Appraisal {
       and result.treatments.any(each => each is :counted(working) and working.total == range.high)
   }
 
-  // Nobody paid nothing.
+  // No price counts as nothing.
   claim every treatment in result.treatments {
     if treatment is :counted(working) { working.total > 0 }
   }
@@ -85,6 +85,18 @@ pub fn appraise(records: [Lot], footing: Footing) -> Appraisal {
       == (lot.outcome is :sold(sale)
         and footing.valuation is some(valuation)
         and sale.date > valuation.date)
+  }
+
+  // Nothing that goes into a counted price is dated after the valuation date. Its premium is that
+  // of the sale's own date, as the claims above say.
+  claim every i, lot in records {
+    if result.treatments[i] is :counted(working) and footing.valuation is some(valuation) {
+      lot.outcome is :sold(sale)
+        and sale.date <= valuation.date
+        and (if working.quote is some(quote) { quote.date <= valuation.date })
+        and (if working.level is some(level) { level.date <= valuation.date })
+        and (if valuation.indexing is some(indexing) { indexing.target.date <= valuation.date })
+    }
   }
 
   // Every other record is left out for a reason that's true of it.

@@ -8,8 +8,8 @@ pub data Estimate {
   set_aside: Size,  // how many prices were passed over at each end
 }
 
-// Returns the middle half of the prices, rounded outward so that both ends are prices that someone
-// paid. Up to four prices are too few to pass over any, so their range spans them all.
+// Returns the middle half of the prices, rounded outward so that both ends are among them. Up to
+// four prices are too few to pass over any, so their range spans them all.
 pub fn of(prices: [Amount]) -> Estimate? {
   claim (result is none) == prices.is_empty()
   claim if result is some(range) { prices.has(range.low) and prices.has(range.high) }

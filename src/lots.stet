@@ -38,6 +38,11 @@ pub fn Sale.is_made_by(self, as_of: Date?) -> Bool {
 
 // Returns its sale, unless that's after the valuation date.
 pub fn Lot.sale_by(self, as_of: Date?) -> read Sale? {
+  claim match result {
+    some(sale) => @outcome == :sold(sale) and @is_sold_by(as_of)
+    none => not @is_sold_by(as_of)
+  }
+
   if @outcome is :sold(sale) and sale.is_made_by(as_of) { sale } else { none }
 }
 

@@ -126,7 +126,9 @@ pub fn standings(records: [Lot], as_of: Date?) -> List<Standing> {
   }
 
   claim every i, lot in records {
-    if result[i].latest is some(k) { k < records.size and are_one_piece(records, lot, records[k]) }
+    if result[i].latest is some(k) {
+      k < records.size and records[k].is_sold_by(as_of) and are_one_piece(records, lot, records[k])
+    }
   }
 
   claim every i, lot in records {

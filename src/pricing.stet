@@ -18,9 +18,16 @@ pub data Footing {
   valuation: Valuation? = none,
 }
 
-pub fn Footing.as_of(self) -> Date? { @valuation?.date }
+// Claims call these two as well, so a slip in either would otherwise change them with it.
+pub fn Footing.as_of(self) -> Date? {
+  claim if @valuation is some(valuation) { result == valuation.date } else { result is none }
+
+  @valuation?.date
+}
 
 pub fn Footing.indexing(self) -> read Indexing? {
+  claim if @valuation is some(valuation) { result == valuation.indexing } else { result is none }
+
   if @valuation is some(valuation) and valuation.indexing is some(indexing) {
     indexing
   } else {

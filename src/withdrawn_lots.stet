@@ -1,6 +1,6 @@
-// Proves that a lot that didn't sell, whether withdrawn or unsold, affects the range only by
-// carrying a chain of references between two sales. NOTES.md says why it may do that. So does a
-// sale after the valuation date.
+// Proves that a lot that hadn't sold by the valuation date, whether withdrawn, unsold or sold
+// later, affects the range only by carrying a chain of references between two sales. NOTES.md
+// says why it may do that.
 part of appraisal
 
 pub spec fn sales(records: [Lot], as_of: Date?) -> [Lot] {
