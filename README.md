@@ -22,6 +22,34 @@ That prints [example/report.txt](example/report.txt), which includes:
 It exits with 0 if there's a range, 1 if no sale could be counted, 2 for a mistake in a file or an
 option, and 3 if the report couldn't be written, or 141 if that's because a pipe was closed.
 
+## Valuing as of a date
+`--as-of DATE` sets the valuation date, and leaves out the sales after it. With it, `--index FILE`
+brings each price up to that date by your price index. **Use an index for prices in the range's
+currency,** since a price is adjusted after it's been converted.
+
+    tmp/comps example/sales.csv --currency USD --premiums example/premiums.csv --rates example/rates.csv \
+      --as-of 2026-06-30 --index example/index.csv
+
+That prints [example/indexed_report.txt](example/indexed_report.txt), which includes:
+
+    Value range: USD 13,312.00 to 20,280.00, with buyer's premium
+    Median:      USD 15,708.33
+    Counted:     5 of 11 records
+    As of:       2026-06-30, at index level 130 (2026-06-01)
+    Unadjusted:  USD 12,800.00 to 19,500.00, median 14,500.00
+
+    B1  2025-11-20  Corwin & Hale  Walnut bureau with feather banding
+      Counted at USD 15,708.33, within the range.
+      USD 14,500.00 already includes the premium.
+      USD 14,500.00 x 130 / 120 = USD 15,708.33, from the index level of 2025-01-01
+
+    H1  2026-10-01  Corwin & Hale  Burr walnut bureau, on bun feet
+      Left out: it sold after the valuation date.
+
+The adjusted prices are the ones that count, so the range may go beyond what buyers paid.
+`Unadjusted` is drawn in the same way from the same sales' totals before adjusting. It's a mistake
+to give `--index` twice, without `--as-of`, or with no usable level for the valuation date.
+
 ## The files
 Each is a UTF-8 CSV file whose header has all of the columns below, in any order. Other columns are
 ignored. Write dates as `2026-03-31`, currencies as `GBP`, and amounts as `12500.50` or
@@ -48,12 +76,23 @@ once is a mistake, so keep all your rates in one file, and all your premiums in 
 |-|-|
 | `date`, `from`, `to`, `rate` | On that date, one `from` bought `rate` of `to`. It works in both directions. |
 
+| Index, in any order | |
+|-|-|
+| `date`, `level` | The index's level on that date, written as a rate is, such as `112.5`. Two different levels for one date are a mistake. |
+
 ## How it decides
 - **Rates.** A sale gets the newest rate dated on it or up to 31 days before. `--max-rate-age DAYS`
   changes that limit.
-- **Gaps.** A sale that lacks a price, a known basis, a premium or a rate is left out, with the
-  reason. So is one whose converted total rounds to 0.00. If that's a piece's latest sale, an
-  earlier one doesn't stand in for it.
+- **Later sales.** A sale after the valuation date never counts, ties or replaces a sale, but can
+  still connect records. So a piece counts at its latest sale on or before that date. A caution
+  lists the later sales.
+- **The index.** A date's level is the newest dated on it or up to 366 days before.
+  `--max-index-age DAYS` changes that limit, and nothing is interpolated. After the premium and the
+  conversion, a total is multiplied by the valuation date's level, divided by the sale date's, and
+  rounded once to the cent.
+- **Gaps.** A sale that lacks a price, a known basis, a premium, a rate or, with an index, a level
+  is left out, with the reason. So is one whose converted or adjusted total rounds to 0.00. If
+  that's a piece's latest sale, an earlier one doesn't stand in for it.
 - **Repeat sales.** Records are of one piece if any chain of references connects them, even through
   a withdrawn lot or an id that isn't in the file. Such an id needs a number in it, as in `Ashby 12`,
   to tell it from a remark such as `not known`, and a caution names the records that it joins.
@@ -66,43 +105,54 @@ once is a mistake, so keep all your rates in one file, and all your premiums in 
   goes for `see A1`, and for ids of several words, as in `Ashby 12 & Ashby 13`.
 - **Suspected resales.** Unlinked pieces whose descriptions have the same words both count, with a
   caution. Add a reference if they're the same piece.
-- **The range** is the middle half of the counted prices, widened to real prices. It passes over one
-  at each end from 5 prices on, two from 9, three from 13, and so on. With fewer than 5 it spans them
-  all. There's a caution then, and when its top is more than twice its bottom.
+- **The range** is the middle half of the counted prices, widened so that its ends are among them.
+  It passes over one at each end from 5 prices on, two from 9, three from 13, and so on. With fewer
+  than 5 it spans them all. There's a caution then, and when its top is more than twice its bottom.
 
 ## What's proved, and what's tested
-These are proved of the appraisal, for any records, premiums and rates once they've been read:
+These are proved of the appraisal, for any records, premiums, rates and levels once they've been read:
 - **The premium** is in a counted price exactly once. A total gets none. A hammer price gets one, by
   the tiers of its own house and currency that were in effect on its date, with each part of the bid
   charged in exactly one tier.
 - **The rate** is the newest of your own for the two currencies that isn't after the sale, and it
   isn't too old. The result is right to the nearest cent.
-- **The working** that's handed to the report has the premium, the bands and the rate that make up
-  the total. That holds for a replaced sale too.
+- **With an index,** a counted price is adjusted exactly once, after the premium and the conversion,
+  and is right to the nearest cent. Both levels are the newest of your own that aren't after their
+  dates, and neither is too old. With no index, nothing is adjusted.
+- **The working** that's handed to the report has the premium, the bands, the rate and the sale
+  date's level that make up the total. That holds for a replaced sale too.
+- **The valuation date.** A sale is left out as later exactly when it's dated after it. Such a sale
+  then matters no more than a withdrawn lot does, whatever its price. No counted price uses a rate,
+  premium or level that's dated after it.
 - **A piece counts once.** Records are of one piece if a chain of references connects them, and only
-  then. Only its latest sale can count, with a tie on one day settled as NOTES.md says.
+  then. Only its latest sale up to any valuation date can count, with a tie on one day settled as
+  NOTES.md says.
 - **The sales that are found to be tied** are just those that NOTES.md calls so, and the latest sale
   is one of them. Turning them into a caution is only tested.
 - **Nothing is left out without cause.** A piece's latest sale counts unless it really lacks a
-  price, a known basis, a premium or a usable rate, or its total rounds to 0.00 or is too large to
-  hold.
+  price, a known basis, a premium, a usable rate or a usable level, or its total, before or after
+  adjusting, rounds to 0.00 or is too large to hold.
 - **No counted price is 0.00,** so no range starts there.
 - **A withdrawn or unsold lot** never counts or replaces a sale, and nothing that it lists changes
   the range or the median. Nor does adding or removing it, unless that makes or breaks a chain of
   references between two sales. Such a chain can make them one piece, or settle a tie on one day.
 - **The range** is there whenever a sale counts. Its ends are the counted prices that "How it
   decides" names, so fewer than a quarter of the prices lie beyond either end. The median is the
-  middle price, or halfway between the middle two.
+  middle price, or halfway between the middle two. With an index, the unadjusted range is drawn in
+  the same way from the same sales.
 
 The proofs stop at reading and at printing. These are only tested:
 - Reading the files and the options, and which spellings are the same id or house. Of reading, it's
-  only proved that no two records share an id, and that sorting the rates loses and adds none.
+  only proved that no two records share an id, and that sorting the rates or the levels loses and
+  adds none.
 - The report's text: that it has every record, prints the appraisal's figures, and says "below",
   "within" or "above the range". All but its cautions is compared with an independent model, in
-  src/model.tests, on generated records from three houses in four currencies.
+  src/model.tests, on generated records from three houses in four currencies, with and without a
+  valuation date and an index.
 - The cautions and the exit codes, by examples. On generated records too, that a caution comes
   exactly when a missing id joins records, or when other ids would change a piece's latest sale.
 - That a caution never changes the range. The model that the range is compared with has none.
+- That taking the later rates, premiums and levels out of the files changes nothing.
 - That the order of the records makes no difference.
 - That a run finishes without a crash, since the proofs only cover runs that do. The largest test
-  has 200,000 records and 100,000 rates.
+  has 200,000 records, 100,000 rates and 100,000 levels.

@@ -4,7 +4,9 @@ import server/scenarios { CommandResult, run_command, start_command, write_file 
 const example_sales: [u8] = embed "../example/sales.csv"
 const example_premiums: [u8] = embed "../example/premiums.csv"
 const example_rates: [u8] = embed "../example/rates.csv"
+const example_index: [u8] = embed "../example/index.csv"
 const example_report: [u8] = embed "../example/report.txt"
+const example_indexed_report: [u8] = embed "../example/indexed_report.txt"
 
 const all_files = "sales.csv -c usd -p premiums.csv -r rates.csv"
 
@@ -31,6 +33,14 @@ fn refused(message: Str) -> CommandResult {
 test "the example gives its report" with scenarios {
   with_tool(() => {
     expect run_command(all_files) == CommandResult { stdout: example_report.utf8_lossy() }
+  })
+}
+
+test "so does the example with a valuation date and an index" with scenarios {
+  with_tool(() => {
+    write_file("index.csv", example_index)
+    expect run_command("{all_files} --as-of 2026-06-30 --index index.csv")
+      == CommandResult { stdout: example_indexed_report.utf8_lossy() }
   })
 }
 
