@@ -1,4 +1,6 @@
+import ./levels
 import ./samples
+import ./valuation { Valuation }
 
 fn cautions_for(lines: [Str]) -> List<Text> {
   records = samples.records(lines)
@@ -233,4 +235,23 @@ test "a piece is only a suspected resale if it had sold by the valuation date" {
   expect as_of_january([vase, "b,,,unsold,,,,,", later]) == ["Sold after the valuation date: c."]
   expect as_of_january([vase, "b,2026-01-01,A,sold,100,USD,total,,", later])[0]
     .starts_with("Possible resale: a, c are")
+}
+
+// Whether a sale for 100 in 2006, when the index stood at a third of its level in 2026, and a sale
+// at this price in 2026 are called scattered.
+fn is_scattered_with_index(new_price: Str) -> Bool {
+  records = samples.records([
+    "a,2006-01-01,A,sold,100,USD,total,,",
+    "b,2026-01-01,A,sold,{new_price},USD,total,,",
+  ])
+  index = levels.read("date,level\n2006-01-01,50\n2026-01-01,150", 366)
+  valuation = Valuation.indexed(samples.date("2026-01-31"), index)
+  footing = Footing { ..samples.footing(), valuation }
+  list(records, appraisal.appraise(records, footing), footing)
+    .any(caution => caution.starts_with("The prices are scattered"))
+}
+
+test "the adjusted prices decide whether a range is scattered, and not what buyers paid" {
+  expect is_scattered_with_index("100")
+  expect not is_scattered_with_index("300")
 }
