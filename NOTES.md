@@ -1,7 +1,9 @@
 # Notes
 
 ## Open questions
-None.
+- Should excluding an earlier sale of a piece exclude the whole piece? A reason such as "a later
+  copy" is true of all its sales, but one such as "a charity sale" isn't. Today only the sale that's
+  named is excluded, so the piece still counts at its latest sale.
 
 ## Rules that must always hold
 1. Every price in my range includes the buyer's premium exactly once.
@@ -21,6 +23,8 @@ None.
     guessed.
 12. Without `--as-of` and `--index`, no sale is left out for its date, no price is adjusted, and the
     report mentions neither.
+13. An excluded sale's price never affects my range.
+14. Every excluded sale is in the report, with my reason.
 
 ## Other rules
 - The first mistake in a file stops the run, with its line, and no range is printed. A set of tiers
@@ -60,13 +64,20 @@ None.
 - A sale after the valuation date connects records as a withdrawn lot does, and never ties. Its
   description, like a withdrawn lot's, can make its piece a suspected resale, but only if the piece
   also sold by that date. The cautions about references take no notice of the valuation date.
+- An excluded sale is still a sale of its piece: it connects records, ties, replaces earlier sales
+  and can be a suspected resale. So if it's the latest, no other stands in for it, by rule 3.
+- An excluded sale that a later one replaces is shown and listed as excluded, with my reason, by
+  rule 14. Its entry then doesn't name the later sale.
+- Naming a withdrawn or unsold lot, or a sale after the valuation date, in `--exclude` excludes
+  nothing, but it still needs a reason, and can't be named twice. An id that's only in `earlier` is
+  no record's. Mistakes in `--exclude` are looked for after those in the files.
 - A reference to a missing id, to the record itself or to a later sale gets a caution, and doesn't
   by itself stop the run.
 - The caution about a missing id that joins records lists each of them once, sold or not, in the
   file's order, and spells the id as it first appears.
 - Cautions come in this order: the range, gaps, suspected resales, each doubtful reference, missing
-  ids that join records, as those ids first appear, ties, by each one's first tied sale, and the
-  sales after the valuation date, in the file's order.
+  ids that join records, as those ids first appear, ties, by each one's first tied sale, the
+  sales after the valuation date, and the excluded sales, both in the file's order.
 - Tax and other charges aren't added, and prices are only adjusted for inflation by `--index`.
 - If `--currency`, `--max-rate-age`, `--as-of` or `--max-index-age` is given twice, only the last is
   used. `--max-index-age` does nothing without `--index`.
