@@ -4,6 +4,7 @@ part withdrawn_lots, proofs/withdrawn_lots
 import time { Date }
 import ./chains { Way, are_one_piece, has_chain, refers }
 import ./estimate { Estimate }
+import ./exclusions { Exclusions }
 import ./lots { Lot, have_distinct_ids }
 import ./money { Amount }
 import ./pieces
@@ -11,9 +12,10 @@ import ./pricing { Footing, Gap, Pricing, Working, is_restated }
 
 pub type Treatment =
   | counted(Working)
-  | unpriced(Gap)                  // its piece's latest sale, which can't be restated
-  | resold(latest: Size, Pricing)  // replaced by the sale at this position
-  | sold_later                     // after the valuation date
+  | unpriced(Gap)                    // its piece's latest sale, which can't be restated
+  | resold(latest: Size, Pricing)    // replaced by the sale at this position
+  | excluded(reason: Text, Pricing)  // at the appraiser's request
+  | sold_later                       // after the valuation date
   | withdrawn(listed: Text)
   | unsold(listed: Text)
 
@@ -21,7 +23,8 @@ pub fn Treatment.counted_total(self) -> Amount? {
   // The claims on the range call this too, so a slip here would otherwise change them with it.
   claim match self {
     :counted(working) => result == working.total
-    :unpriced(_) | :resold(_, _) | :sold_later | :withdrawn(_) | :unsold(_) => result is none
+    :unpriced(_) | :resold(_, _) | :excluded(_, _) => result is none
+    :sold_later | :withdrawn(_) | :unsold(_) => result is none
   }
 
   if self is :counted(working) { working.total } else { none }
@@ -39,7 +42,7 @@ pub data Appraisal {
   unadjusted: Estimate?,  // from the same sales before the index, or none if there's no index
 }
 
-pub fn appraise(records: [Lot], footing: Footing) -> Appraisal {
+pub fn appraise(records: [Lot], footing: Footing, excluded: Exclusions) -> Appraisal {
   claim result.treatments.size == records.size
   claim result.range == estimate.of(result.treatments.filter_map(each => each.counted_total()))
 
@@ -87,6 +90,16 @@ pub fn appraise(records: [Lot], footing: Footing) -> Appraisal {
         and sale.date > valuation.date)
   }
 
+  // Any other sale that the appraiser names is left out with the reason given, whether or not it's
+  // its piece's latest or can be priced. No other record is.
+  claim every i, lot in records {
+    if result.treatments[i] is :excluded(reason, _) {
+      lot.is_sold_by(footing.as_of()) and excluded.reasons.get(lot.id.key) == reason
+    } else {
+      not (lot.is_sold_by(footing.as_of()) and excluded.reasons.has(lot.id.key))
+    }
+  }
+
   // Nothing that goes into a counted price is dated after the valuation date. Its premium is that
   // of the sale's own date, as the claims above say.
   claim every i, lot in records {
@@ -104,20 +117,24 @@ pub fn appraise(records: [Lot], footing: Footing) -> Appraisal {
     match result.treatments[i] {
       :counted(_) => true
       :unpriced(gap) => lot.outcome is :sold(sale) and pricing.has_gap(sale, footing, gap)
-      :resold(_, priced) => lot.outcome is :sold(sale) and pricing.is_right(sale, footing, priced)
+      :resold(_, priced) | :excluded(_, priced) =>
+        lot.outcome is :sold(sale) and pricing.is_right(sale, footing, priced)
       :sold_later => lot.outcome is :sold(_) and not lot.is_sold_by(footing.as_of())
       :withdrawn(listed) => lot.outcome == :withdrawn(listed)
       :unsold(listed) => lot.outcome == :unsold(listed)
     }
   }
 
-  // A sale is only replaced by another sale of its own piece, which counts or can't be priced. So a
-  // withdrawn lot or a later sale replaces none, and nor does a record that no chain of references
-  // connects to it.
+  // A sale is only replaced by its own piece's latest sale, which counts, can't be priced or is
+  // excluded. So a withdrawn lot or a later sale replaces none, and nor does a record that no chain
+  // of references connects to it.
   claim every i, lot in records {
     if result.treatments[i] is :resold(k, _) {
       k < records.size
-        and result.treatments[k] is :counted(_) | :unpriced(_)
+        and result.treatments[k] is :counted(_) | :unpriced(_) | :excluded(_, _)
+        and (if have_distinct_ids(records) {
+          pieces.is_latest_sale(records, footing.as_of(), records[k])
+        })
         and are_one_piece(records, lot, records[k])
     }
   }
@@ -135,19 +152,22 @@ pub fn appraise(records: [Lot], footing: Footing) -> Appraisal {
     }
   }
 
-  // A sale counts, or else can't be priced, exactly when it's its piece's latest.
+  // A sale counts, or else can't be priced, exactly when it's its piece's latest and isn't
+  // excluded.
   claim if have_distinct_ids(records) {
     every i, lot in records {
       (result.treatments[i] is :counted(_) | :unpriced(_))
-        == pieces.is_latest_sale(records, footing.as_of(), lot)
+        == (pieces.is_latest_sale(records, footing.as_of(), lot)
+          and not excluded.reasons.has(lot.id.key))
     }
   }
 
-  // A record counts exactly when it's its piece's latest sale and can be priced.
+  // A record counts exactly when it's its piece's latest sale, isn't excluded and can be priced.
   claim every i, lot in records {
     (result.treatments[i] is :counted(_))
       == (lot.outcome is :sold(sale)
         and pieces.standings(records, footing.as_of())[i].latest == i
+        and not excluded.reasons.has(lot.id.key)
         and pricing.restate(sale, footing) is :priced(_))
   }
 
@@ -159,15 +179,22 @@ pub fn appraise(records: [Lot], footing: Footing) -> Appraisal {
   }
 
   standings = pieces.standings(records, footing.as_of())
-  treatments = List.filled_by(records.size, i => treat(records[i], i, standings[i].latest, footing))
+  treatments =
+    List.filled_by(records.size, i => treat(records[i], i, standings[i].latest, footing, excluded))
   range = estimate.of(treatments.filter_map(each => each.counted_total()))
   if footing.indexing() is none { return Appraisal { treatments, range, unadjusted: none } }
   unadjusted = estimate.of(treatments.filter_map(each => each.unadjusted_total()))
   Appraisal { treatments, range, unadjusted }
 }
 
-// A piece whose latest sale can't be priced doesn't fall back on an earlier one.
-fn treat(lot: Lot, position: Size, latest_sale: Size?, footing: Footing) -> Treatment {
+// A piece whose latest sale is excluded, or can't be priced, doesn't fall back on an earlier one.
+fn treat(
+  lot: Lot,
+  position: Size,
+  latest_sale: Size?,
+  footing: Footing,
+  excluded: Exclusions,
+) -> Treatment {
   match lot.outcome {
     :withdrawn(listed) => :withdrawn(listed)
     :unsold(listed) => :unsold(listed)
@@ -175,6 +202,7 @@ fn treat(lot: Lot, position: Size, latest_sale: Size?, footing: Footing) -> Trea
       if not sale.is_made_by(footing.as_of()) { return :sold_later }
       latest = latest_sale else panic("a piece that sold has a latest sale")
       priced = pricing.restate(sale, footing)
+      if excluded.reason_for(lot) is some(reason) { return :excluded(reason, priced) }
       if latest != position { return :resold(latest, priced) }
       match priced {
         :priced(working) => :counted(working)

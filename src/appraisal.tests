@@ -2,7 +2,10 @@ import random
 import ./premiums
 import ./samples
 
-fn appraised(lines: [Str]) -> Appraisal { appraise(samples.records(lines), samples.footing()) }
+fn appraised(lines: [Str], requests: [Text] = []) -> Appraisal {
+  records = samples.records(lines)
+  appraise(records, samples.footing(), exclusions.read(requests, records))
+}
 
 test "the range is drawn from each piece's latest sale, restated" {
   appraisal = appraised([
@@ -31,6 +34,32 @@ test "an earlier sale doesn't stand in for a latest one that can't be priced" {
   ])
   expect appraisal.treatments is [:resold(1, _), :unpriced(_)]
   expect appraisal.range is none
+}
+
+test "nor does it for one that's excluded" {
+  appraisal = appraised(
+    [
+      "a,{each("2024-01-01", "2025-01-01")},A,sold,100,USD,total,,",
+      "b,2025-01-01,A,sold,{each(",,", "200,USD,total")},a,",
+    ],
+    ["b, a copy"],
+  )
+  expect appraisal.treatments is [:resold(1, _), :excluded("a copy", _)]
+  expect appraisal.range is none
+}
+
+test "an excluded earlier sale keeps its reason, and still connects its piece's records" {
+  appraisal = appraised(
+    [
+      "a,2023-01-01,A,sold,100,USD,total,,",
+      "b,2024-01-01,A,sold,9000,USD,total,a,",
+      "c,2025-01-01,A,sold,300,USD,total,b,",
+    ],
+    ["b, a charity sale"],
+  )
+  expect appraisal.treatments
+    is [:resold(2, _), :excluded("a charity sale", :priced(_)), :counted(_)]
+  expect appraisal.range == Estimate { low: 300, median: 300, high: 300, set_aside: 0 }
 }
 
 test "a reference finds an id that was pasted from a catalog" {
@@ -72,8 +101,11 @@ test "ids and houses match exactly when they read alike" (a: List<Glyph>, b: Gly
   terms = premiums.read("house,currency,since,above,percent\n{spelled(name, edit rng)},USD,,0,25")
   first = "{spelled(name, edit rng)},2024-01-01,A,sold,100,USD,total,,"
   second = "b,2025-01-01,{spelled(other, edit rng)},sold,200,USD,hammer,{spelled(other, edit rng)},"
-  appraisal =
-    appraise(samples.records([first, second]), Footing { ..samples.footing(), premiums: terms })
+  appraisal = appraise(
+    samples.records([first, second]),
+    Footing { ..samples.footing(), premiums: terms },
+    Exclusions {},
+  )
   expect (appraisal.treatments[0] is :resold(_, _)) == (name == other)
   expect (appraisal.treatments[1] is :counted(_)) == (name == other)
 }

@@ -16,6 +16,7 @@ pub fn list(records: [Lot], outcome: Appraisal, footing: Footing) -> List<Text> 
     + about_shared_missing_ids(records, positions)
     + about_ties(records, standings)
     + about_later_sales(records, outcome)
+    + about_exclusions(records, outcome)
 }
 
 fn about_range(outcome: Appraisal) -> List<Text> {
@@ -44,6 +45,10 @@ fn about_unpriced(records: [Lot], outcome: Appraisal, footing: Footing) -> List<
 
 fn about_later_sales(records: [Lot], outcome: Appraisal) -> List<Text> {
   naming("Sold after the valuation date", records, outcome, each => each is :sold_later)
+}
+
+fn about_exclusions(records: [Lot], outcome: Appraisal) -> List<Text> {
+  naming("Left out at your request", records, outcome, each => each is :excluded(_, _))
 }
 
 // Returns a caution that lists the records with some treatment, if there are any.

@@ -1,10 +1,11 @@
+import ./exclusions { Exclusions }
 import ./levels
 import ./samples
 import ./valuation { Valuation }
 
 fn cautions_for(lines: [Str]) -> List<Text> {
   records = samples.records(lines)
-  list(records, appraisal.appraise(records, samples.footing()), samples.footing())
+  list(records, appraisal.appraise(records, samples.footing(), Exclusions {}), samples.footing())
 }
 
 // Five sales that give no cause for caution, and then these lines.
@@ -120,9 +121,10 @@ fn offer_records(offers: [Offer], ids: [Text]) -> List<Lot> {
 }
 
 fn latest_sale_of(records: [Lot], at: Size) -> Size? {
-  match appraisal.appraise(records, samples.footing()).treatments[at] {
+  match appraisal.appraise(records, samples.footing(), Exclusions {}).treatments[at] {
     :counted(_) | :unpriced(_) => at
     :resold(latest, _) => latest
+    :excluded(_, _) => panic("none was named")
     :sold_later | :withdrawn(_) | :unsold(_) => none
   }
 }
@@ -147,7 +149,8 @@ fn expect_ties_are_told(offers: [Offer]) {
       + "{offer_ids[latest]} is taken as the latest, by its id."
   })
 
-  found = list(records, appraisal.appraise(records, samples.footing()), samples.footing())
+  found =
+    list(records, appraisal.appraise(records, samples.footing(), Exclusions {}), samples.footing())
   expect found.filter(caution => caution.starts_with("Same day")) == expected
   expect found.last_items(expected.size) == expected
 }
@@ -196,14 +199,15 @@ test "ids of several words aren't looked for in an entry" {
 }
 
 // The cautions as of the end of January 2026, apart from the one about too few sales.
-fn as_of_january(lines: [Str]) -> List<Text> {
+fn as_of_january(lines: [Str], requests: [Text] = []) -> List<Text> {
   records = samples.records(lines)
   footing = samples.footing_as_of("2026-01-31")
-  found = list(records, appraisal.appraise(records, footing), footing)
+  outcome = appraisal.appraise(records, footing, exclusions.read(requests, records))
+  found = list(records, outcome, footing)
   found.filter(caution => not caution.starts_with("Fewer than five"))
 }
 
-test "later sales are named last, in the file's order, and neither tie nor lack a price" {
+test "later sales are named after gaps, in the file's order, and neither tie nor lack a price" {
   expect as_of_january([
     "z,2026-02-01,A,sold,,,,a,",
     "a,2026-01-31,A,sold,,,,,",
@@ -237,6 +241,40 @@ test "a piece is only a suspected resale if it had sold by the valuation date" {
     .starts_with("Possible resale: a, c are")
 }
 
+test "excluded sales are named last, in the file's order and spelling, and not as gaps" {
+  lines: [Str] = [
+    "Z1,2026-01-01,A,sold,,,,,",
+    "a,2026-01-02,A,sold,,,,,",
+    "w,,,withdrawn,,,,,",
+    "l,2026-02-01,A,sold,100,USD,total,,",
+    "B1,2026-01-01,A,sold,100,USD,total,,",
+    "c,2026-01-02,A,sold,100,USD,total,B1,",
+  ]
+  expect as_of_january(lines, ["b1, small", "l, painted", "w, carved", "z1, a copy"]) == [
+    "Left out for want of a price, premium or rate: a.",
+    "Sold after the valuation date: l.",
+    "Left out at your request: Z1, B1.",
+  ]
+}
+
+test "an excluded sale scatters no range" {
+  lines: [Str] = ["a,2026-01-01,A,sold,100,USD,total,,", "b,2026-01-01,A,sold,201,USD,total,,"]
+  expect as_of_january(lines)[0].starts_with("The prices are scattered")
+  expect as_of_january(lines, ["b, royal"]) == ["Left out at your request: b."]
+}
+
+test "the cautions about resales, references and ties take no notice of an exclusion" {
+  lines: [Str] = [
+    "a,2026-01-01,A,sold,100,USD,total,,Sèvres vase",
+    "b,2026-01-01,A,sold,100,USD,total,m1,Sèvres vase",
+    "c,2026-01-01,A,sold,100,USD,total,m1,",
+  ]
+  before = as_of_january(lines)
+  expect before.size == 5
+  id = each("a", "b", "c")
+  expect as_of_january(lines, ["{id}, a copy"]) == before + ["Left out at your request: {id}."]
+}
+
 // Whether a sale for 100 in 2006, when the index stood at a third of its level in 2026, and a sale
 // at this price in 2026 are called scattered.
 fn is_scattered_with_index(new_price: Str) -> Bool {
@@ -247,7 +285,7 @@ fn is_scattered_with_index(new_price: Str) -> Bool {
   index = levels.read("date,level\n2006-01-01,50\n2026-01-01,150", 366)
   valuation = Valuation.indexed(samples.date("2026-01-31"), index)
   footing = Footing { ..samples.footing(), valuation }
-  list(records, appraisal.appraise(records, footing), footing)
+  list(records, appraisal.appraise(records, footing, Exclusions {}), footing)
     .any(caution => caution.starts_with("The prices are scattered"))
 }
 

@@ -4,6 +4,7 @@ import io
 import system
 import time { Date }
 import ./appraisal
+import ./exclusions { Exclusions }
 import ./levels
 import ./lots
 import ./money
@@ -94,7 +95,7 @@ fn main() -> u8 {
   options = cli.read<Options>("comps", prints_help: false) catch e { return explain_usage(e) }
   footing = load_footing(options) catch e { return complain(2, e.message) }
   records = load(options.sales, lots.read) catch e { return complain(2, e.message) }
-  outcome = appraisal.appraise(records, footing)
+  outcome = appraisal.appraise(records, footing, Exclusions {})
   io.with_stdout(add => add(report.write(records, outcome, footing))) catch e {
     return complain(3, "the report is incomplete: {e.text()}")
   }

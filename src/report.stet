@@ -73,6 +73,8 @@ fn explain(treatment: Treatment, records: [Lot], range: Estimate?, footing: Foot
     }
     :unpriced(gap) => ["Left out: {describe_gap(gap, footing)}."]
     :resold(latest, priced) => explain_resale(records[latest], priced, footing)
+    :excluded(reason, priced) =>
+      ["Left out at your request: {reason}"] + steps_or_gap(priced, footing)
     :sold_later => ["Left out: it sold after the valuation date."]
     :withdrawn(listed) => ["Left out: withdrawn from the auction.{ignored(listed)}"]
     :unsold(listed) => ["Left out: it didn't sell.{ignored(listed)}"]
@@ -91,9 +93,13 @@ fn ignored(listed: Str) -> Text {
 fn explain_resale(latest: Lot, priced: Pricing, footing: Footing) -> List<Text> {
   sale = latest.sale() else panic("only a sale replaces another")
   verdict = "Left out: the same piece's latest sale is {latest.id.text}, on {sale.date}."
+  [verdict] + steps_or_gap(priced, footing)
+}
+
+fn steps_or_gap(priced: Pricing, footing: Footing) -> List<Text> {
   match priced {
-    :priced(working) => [verdict] + steps(working, footing)
-    :unpriced(gap) => [verdict, "It isn't restated, since {describe_gap(gap, footing)}."]
+    :priced(working) => steps(working, footing)
+    :unpriced(gap) => ["It isn't restated, since {describe_gap(gap, footing)}."]
   }
 }
 

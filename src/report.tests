@@ -1,5 +1,6 @@
 // Compares the way from CSV to report with a slow, plain model.
 import random
+import ./exclusions { Exclusions }
 import ./levels
 import ./model { Day, Entry, Level, Request, Status, Target, Tenths }
 import ./premiums
@@ -52,7 +53,7 @@ fn lines_for(entries: [Entry]) -> List<Text> {
 fn report_on(lines: [Text], request: Request = Request {}, last_day: Day = 6) -> List<Text> {
   footing = model_footing(request, last_day)
   records = samples.records(lines.map(line => line[..]))
-  report = write(records, appraisal.appraise(records, footing), footing)
+  report = write(records, appraisal.appraise(records, footing, Exclusions {}), footing)
   paragraphs = report.trim_suffix("\n").split_text("\n\n").map(paragraph => Text(paragraph))
   paragraphs.filter(paragraph => not paragraph.starts_with("Cautions\n"))
 }
