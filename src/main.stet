@@ -4,7 +4,7 @@ import io
 import system
 import time { Date }
 import ./appraisal
-import ./exclusions { Exclusions }
+import ./exclusions
 import ./levels
 import ./lots
 import ./money
@@ -26,6 +26,7 @@ data Options {
   as_of: Date?,  // the valuation date, after which no sale counts
   index: AtMostOneFile,  // a CSV file with date and level, to bring prices up to the valuation date
   max_index_age: Size = 366,  // how many days before a date its index level may be dated
+  exclude: List<cli.AnyText>,  // a sale to leave out, and why (give it once for each sale)
 }
 
 // This is a List because cli would otherwise keep the last file, and drop the others unseen.
@@ -39,7 +40,8 @@ Options is cli.Cli {
   max_rate_age as "--max-rate-age DAYS",
   as_of as "--as-of DATE",
   index as "--index FILE",
-  max_index_age as "--max-index-age DAYS"
+  max_index_age as "--max-index-age DAYS",
+  exclude as "--exclude \"ID, REASON\""
 }
 
 type BadInput { message: Text }
@@ -95,7 +97,11 @@ fn main() -> u8 {
   options = cli.read<Options>("comps", prints_help: false) catch e { return explain_usage(e) }
   footing = load_footing(options) catch e { return complain(2, e.message) }
   records = load(options.sales, lots.read) catch e { return complain(2, e.message) }
-  outcome = appraisal.appraise(records, footing, Exclusions {})
+  excluded = exclusions.read(options.exclude.map(request => request.text()), records) catch e {
+    return complain(2, "--exclude: {e.message}")
+  }
+
+  outcome = appraisal.appraise(records, footing, excluded)
   io.with_stdout(add => add(report.write(records, outcome, footing))) catch e {
     return complain(3, "the report is incomplete: {e.text()}")
   }
