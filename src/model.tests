@@ -32,8 +32,9 @@ pub fn Entry.is_sold(self) -> Bool { @status is not (:withdrawn | :unsold) }
 pub type Tenths = Int where 1 <= it <= 3000
 pub data Level { day: Day, tenths: Tenths }
 
-// The options that vary from test to test. There's no index if there are no levels.
-pub data Request { as_of: Day? = none, levels: List<Level> = [] }
+// The options that vary from test to test. There's no index if there are no levels. `named` has the
+// positions of the records that are given to --exclude.
+pub data Request { as_of: Day? = none, levels: List<Level> = [], named: List<Int> = [] }
 
 pub fn Entry.is_later(self, request: Request) -> Bool {
   @is_sold() and request.as_of is some(day) and @day > day
@@ -44,6 +45,7 @@ pub fn Entry.targets(self) -> List<Int> {
 }
 
 pub fn id(at: Int) -> Text { "r{at.zero_pad(2)}" }
+pub fn reason(at: Int) -> Text { "flaw {at}, or worse" }
 pub fn date(day: Int) -> Text { "2026-01-0{day}" }
 pub fn figure(cents: Int) -> Text { "{(cents / 100).with_commas()}.{(cents % 100).zero_pad(2)}" }
 
@@ -262,6 +264,15 @@ fn explain(entries: [Entry], at: Int, range: [Int], request: Request) -> List<Te
   }
 
   if entry.is_later(request) { return ["Left out: it sold after the valuation date."] }
+  if request.named.has(at) {
+    verdict = "Left out at your request: {reason(at)}"
+    (_, working) = adjust(entry, request) catch e {
+      return [verdict, "It isn't restated, since {e.reason}."]
+    }
+
+    return [verdict] + working
+  }
+
   latest = latest_sale(entries, at, request)
   resold = "Left out: the same piece's latest sale is {id(latest)}, on {date(entries[latest].day)}."
   (total, steps) = adjust(entry, request) catch e {
@@ -279,7 +290,7 @@ pub fn paragraphs(entries: [Entry], request: Request) -> List<Text> {
   var totals = List<Int>(), paid = List<Int>()
   for at, entry in entries {
     if not entry.is_sold() or entry.is_later(request) { continue }
-    if latest_sale(entries, at, request) != at { continue }
+    if latest_sale(entries, at, request) != at or request.named.has(at) { continue }
     (total, _) = adjust(entry, request) catch _ { continue }
     totals.push(total)
     (unadjusted, _) = restate(entry) catch _ { panic("it was adjusted") }

@@ -1,6 +1,6 @@
 // Compares the way from CSV to report with a slow, plain model.
 import random
-import ./exclusions { Exclusions }
+import ./exclusions
 import ./levels
 import ./model { Day, Entry, Level, Request, Status, Target, Tenths }
 import ./premiums
@@ -53,7 +53,9 @@ fn lines_for(entries: [Entry]) -> List<Text> {
 fn report_on(lines: [Text], request: Request = Request {}, last_day: Day = 6) -> List<Text> {
   footing = model_footing(request, last_day)
   records = samples.records(lines.map(line => line[..]))
-  report = write(records, appraisal.appraise(records, footing, Exclusions {}), footing)
+  requests = request.named.map(at => "{model.id(at)}, {model.reason(at)}")
+  outcome = appraisal.appraise(records, footing, exclusions.read(requests, records))
+  report = write(records, outcome, footing)
   paragraphs = report.trim_suffix("\n").split_text("\n\n").map(paragraph => Text(paragraph))
   paragraphs.filter(paragraph => not paragraph.starts_with("Cautions\n"))
 }
@@ -286,4 +288,63 @@ test "no price, rate, premium or level after the valuation date changes anything
 
   expect report_on(lines_for(changed), request, last_day: market.as_of)
     == report_on(lines_for(entries), request)
+}
+
+// With no valuation date, with one, and with an index too. Each names the same records, once each.
+fn each_request(entries: [Entry], picks: [Target], market: Market) -> Request {
+  named = if entries.is_empty() {
+    []
+  } else {
+    Set.of(picks.first_items(4).map(k => k % entries.size)).keys()
+  }
+
+  Request { ..each(Request {}, Request { as_of: market.as_of }, market.request()), named }
+}
+
+test "a report with exclusions matches the model" (
+  generated: List<Entry>,
+  picks: List<Target>,
+  market: Market,
+) {
+  entries = generated.first_items(12)
+  expect_as_modeled(entries, each_request(entries, picks, market))
+}
+
+test "so do the ranges from many pieces" (
+  sales: List<(Day, u16)>,
+  picks: List<Target>,
+  market: Market,
+) {
+  entries = sales.first_items(16).map(((day, cents)) => Entry { ..sale_for(cents), day })
+  expect_as_modeled(entries, each_request(entries, picks, market))
+}
+
+test "so do three records on one day, of which one is named, however they refer to each other" {
+  expect_as_modeled(each_trio(), Request { named: [each(0..3)] })
+}
+
+test "an excluded sale's price changes nothing but its own working" (
+  generated: List<Entry>,
+  picks: List<Target>,
+  other: Entry,
+  market: Market,
+) {
+  entries = generated.first_items(12)
+  request = each_request(entries, picks, market)
+  var changed = copy entries
+  for at in request.named {
+    changed[at] = Entry {
+      ..entries[at],
+      cents: other.cents,
+      money: other.money,
+      basis: other.basis,
+    }
+  }
+
+  before = report_on(lines_for(entries), request)
+  after = report_on(lines_for(changed), request)
+  expect after[0] == before[0]
+  for at in 0..entries.size {
+    if not request.named.has(at) { expect after[at + 1] == before[at + 1] }
+  }
 }
