@@ -1,6 +1,6 @@
 #!/bin/sh
 # Runs the built program on far more than an appraiser would gather: 200,000 records, half of them
-# in one chain of references, 100,000 rates, and as many index levels.
+# in one chain of references, 100,000 rates, as many index levels, and 10,000 exclusions.
 set -eu
 
 awk 'BEGIN {
@@ -22,6 +22,14 @@ printf 'house,currency,since,above,percent\nAshby,GBP,,0,25\n' > premiums.csv
 grep -qF 'Value range: USD 62,502.50 to 187,500.00' out
 grep -qF 'Counted:     100,001 of 200,000 records' out
 test "$(grep -cF 'latest sale is link1,' out)" = 99999
+
+# The cheapest 9,999 sales are excluded, and so is the chain's latest, which no other stands in for.
+requests=$(awk 'BEGIN { for (i = 9999; i >= 1; i--) printf "--exclude=lone%d,worn\n", i }')
+"$PROGRAM" sales.csv -c USD -p premiums.csv -r rates.csv --exclude 'link1, a copy' $requests > out
+grep -qF 'Value range: USD 81,250.00 to 193,750.00' out
+grep -qF 'Counted:     90,001 of 200,000 records' out
+grep -qF 'Left out at your request: lone1, link1, lone2,' out
+test "$(grep -cF 'Left out at your request: worn' out)" = 9999
 
 # The index doubles on the valuation date.
 awk -F, 'NR == 1 { print "date,level" } NR > 1 { print $1 "," ($1 == "2026-02-01" ? 200 : 100) }' \
