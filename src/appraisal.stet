@@ -1,11 +1,11 @@
 // Decides how each record is treated, and draws the range from those that count.
-part withdrawn_lots, proofs/withdrawn_lots
+part excluded_sales, withdrawn_lots, proofs/excluded_sales, proofs/withdrawn_lots
 
 import time { Date }
 import ./chains { Way, are_one_piece, has_chain, refers }
 import ./estimate { Estimate }
 import ./exclusions { Exclusions }
-import ./lots { Lot, have_distinct_ids }
+import ./lots { Lot, Sale, have_distinct_ids }
 import ./money { Amount }
 import ./pieces
 import ./pricing { Footing, Gap, Pricing, Working, is_restated }
