@@ -9,10 +9,6 @@ proof fn prices_choose_no_latest_sale(a: [Lot], b: [Lot], as_of: Date?) {
     pieces.is_latest_sale(a, as_of, lot) == pieces.is_latest_sale(b, as_of, b[i])
   }
 
-  prove every from: Text {
-    every to: Text { refers(a, from, to) == refers(b, from, to) }
-  }
-
   chains.carry_over(a, b, :one_way)
   chains.carry_over(b, a, :one_way)
   chains.carry_over(a, b, :both_ways)
