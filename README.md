@@ -50,6 +50,27 @@ The adjusted prices are the ones that count, so the range may go beyond what buy
 `Unadjusted` is drawn in the same way from the same sales' totals before adjusting. It's a mistake
 to give `--index` twice, without `--as-of`, or with no usable level for the valuation date.
 
+## Excluding a poor comparable
+`--exclude "ID, REASON"` leaves a sale out of the range, and keeps it in the report with your
+reason. Give it once for each sale. The id ends at the first comma.
+
+    tmp/comps example/sales.csv --currency USD --premiums example/premiums.csv --rates example/rates.csv \
+      --exclude "D1, much restored" --exclude "E1, royal provenance"
+
+That prints [example/exclusions_report.txt](example/exclusions_report.txt), whose last caution is
+`Left out at your request: D1, E1.`, and which includes:
+
+    D1  2026-01-22  Corwin & Hale  Walnut bureau, much restored
+      Left out at your request: much restored
+      USD 3,100.00 hammer + 775.00 premium = USD 3,875.00
+      The premium is 25% of 3,100.00.
+
+**To leave out a piece that sold several times, name its latest sale** up to any valuation date. No
+earlier one stands in for it. If you name only an earlier sale, the latest still counts.
+
+Naming a withdrawn or unsold lot, or a sale after the valuation date, changes nothing. It's a
+mistake if the id is no record's, if the reason is missing or blank, or if a record is named twice.
+
 ## The files
 Each is a UTF-8 CSV file whose header has all of the columns below, in any order. Other columns are
 ignored. Write dates as `2026-03-31`, currencies as `GBP`, and amounts as `12500.50` or
@@ -110,7 +131,8 @@ once is a mistake, so keep all your rates in one file, and all your premiums in 
   than 5 it spans them all. There's a caution then, and when its top is more than twice its bottom.
 
 ## What's proved, and what's tested
-These are proved of the appraisal, for any records, premiums, rates and levels once they've been read:
+These are proved of the appraisal, for any records, premiums, rates, levels and exclusions once
+they've been read:
 - **The premium** is in a counted price exactly once. A total gets none. A hammer price gets one, by
   the tiers of its own house and currency that were in effect on its date, with each part of the bid
   charged in exactly one tier.
@@ -120,7 +142,7 @@ These are proved of the appraisal, for any records, premiums, rates and levels o
   and is right to the nearest cent. Both levels are the newest of your own that aren't after their
   dates, and neither is too old. With no index, nothing is adjusted.
 - **The working** that's handed to the report has the premium, the bands, the rate and the sale
-  date's level that make up the total. That holds for a replaced sale too.
+  date's level that make up the total. That holds for a replaced or excluded sale too.
 - **The valuation date.** A sale is left out as later exactly when it's dated after it. Such a sale
   then matters no more than a withdrawn lot does, whatever its price. No counted price uses a rate,
   premium or level that's dated after it.
@@ -129,9 +151,12 @@ These are proved of the appraisal, for any records, premiums, rates and levels o
   NOTES.md says.
 - **The sales that are found to be tied** are just those that NOTES.md calls so, and the latest sale
   is one of them. Turning them into a caution is only tested.
-- **Nothing is left out without cause.** A piece's latest sale counts unless it really lacks a
-  price, a known basis, a premium, a usable rate or a usable level, or its total, before or after
-  adjusting, rounds to 0.00 or is too large to hold.
+- **Nothing is left out without cause.** A piece's latest sale counts unless you exclude it, or it
+  really lacks a price, a known basis, a premium, a usable rate or a usable level, or its total,
+  before or after adjusting, rounds to 0.00 or is too large to hold.
+- **An excluded sale** never counts, and its price changes neither range nor either median. Each
+  sale that you name, up to any valuation date, is handed to the report with your reason. Every
+  other record is treated as it would be with no exclusions.
 - **No counted price is 0.00,** so no range starts there.
 - **A withdrawn or unsold lot** never counts or replaces a sale, and nothing that it lists changes
   the range or the median. Nor does adding or removing it, unless that makes or breaks a chain of
@@ -148,11 +173,11 @@ The proofs stop at reading and at printing. These are only tested:
 - The report's text: that it has every record, prints the appraisal's figures, and says "below",
   "within" or "above the range". All but its cautions is compared with an independent model, in
   src/model.tests, on generated records from three houses in four currencies, with and without a
-  valuation date and an index.
+  valuation date, an index and exclusions.
 - The cautions and the exit codes, by examples. On generated records too, that a caution comes
   exactly when a missing id joins records, or when other ids would change a piece's latest sale.
 - That a caution never changes the range. The model that the range is compared with has none.
 - That taking the later rates, premiums and levels out of the files changes nothing.
 - That the order of the records makes no difference.
 - That a run finishes without a crash, since the proofs only cover runs that do. The largest test
-  has 200,000 records, 100,000 rates and 100,000 levels.
+  has 200,000 records and 100,000 rates, with 100,000 levels or 10,000 exclusions.

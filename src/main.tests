@@ -7,6 +7,7 @@ const example_rates: [u8] = embed "../example/rates.csv"
 const example_index: [u8] = embed "../example/index.csv"
 const example_report: [u8] = embed "../example/report.txt"
 const example_indexed_report: [u8] = embed "../example/indexed_report.txt"
+const example_exclusions_report: [u8] = embed "../example/exclusions_report.txt"
 
 const all_files = "sales.csv -c usd -p premiums.csv -r rates.csv"
 
@@ -41,6 +42,13 @@ test "so does the example with a valuation date and an index" with scenarios {
     write_file("index.csv", example_index)
     expect run_command("{all_files} --as-of 2026-06-30 --index index.csv")
       == CommandResult { stdout: example_indexed_report.utf8_lossy() }
+  })
+}
+
+test "so does the example with exclusions" with scenarios {
+  with_tool(() => {
+    expect run_command("{all_files} --exclude 'D1, much restored' --exclude 'E1, royal provenance'")
+      == CommandResult { stdout: example_exclusions_report.utf8_lossy() }
   })
 }
 
