@@ -154,7 +154,7 @@ they've been read:
 - **Nothing is left out without cause.** A piece's latest sale counts unless you exclude it, or it
   really lacks a price, a known basis, a premium, a usable rate or a usable level, or its total,
   before or after adjusting, rounds to 0.00 or is too large to hold.
-- **An excluded sale** never counts, and its price changes neither range nor either median. Each
+- **An excluded sale** never counts, and its price changes no range or median, adjusted or not. Each
   sale that you name, up to any valuation date, is handed to the report with your reason. Every
   other record is treated as it would be with no exclusions.
 - **No counted price is 0.00,** so no range starts there.
