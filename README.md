@@ -141,16 +141,16 @@ they've been read:
 - **With an index,** a counted price is adjusted exactly once, after the premium and the conversion,
   and is right to the nearest cent. Both levels are the newest of your own that aren't after their
   dates, and neither is too old. With no index, nothing is adjusted.
-- **The working** that's handed to the report has the premium, the bands, the rate and the sale
-  date's level that make up the total. That holds for a replaced or excluded sale too.
-- **The valuation date.** A sale is left out as later exactly when it's dated after it. Such a sale
-  then matters no more than a withdrawn lot does, whatever its price. No counted price uses a rate,
-  premium or level that's dated after it.
+- **The working** that's handed to the report has the very premium, tiers, rate and sale date's
+  level that gave the total. That holds for a replaced or excluded sale too.
+- **The valuation date.** Every sale after that date is left out for that reason, and no other sale
+  is. Such a sale matters no more than a withdrawn lot does, whatever its price. No counted price
+  uses a rate, premium or level from after that date.
 - **A piece counts once.** Records are of one piece if a chain of references connects them, and only
-  then. Only its latest sale up to any valuation date can count, with a tie on one day settled as
-  NOTES.md says.
-- **The sales that are found to be tied** are just those that NOTES.md calls so, and the latest sale
-  is one of them. Turning them into a caution is only tested.
+  then. Only its latest sale up to any valuation date can count.
+- **If a piece sold more than once on its last day,** the references decide which sale is the
+  latest, and then the ids. The sales that the references leave tied are all found, but the caution
+  that names them is only tested.
 - **Nothing is left out without cause.** A piece's latest sale counts unless you exclude it, or it
   really lacks a price, a known basis, a premium, a usable rate or a usable level, or its total,
   before or after adjusting, rounds to 0.00 or is too large to hold.
@@ -167,17 +167,18 @@ they've been read:
   the same way from the same sales.
 
 The proofs stop at reading and at printing. These are only tested:
-- Reading the files and the options, and which spellings are the same id or house. Of reading, it's
-  only proved that no two records share an id, and that sorting the rates or the levels loses and
-  adds none.
+- Reading the files and the options, and which spellings are the same id or house. So it isn't
+  proved that every row becomes a record, and stray quotes can still hide one: check the number of
+  records on the report's `Counted` line. Of reading, it's only proved that no two records share an
+  id, and that sorting the rates or the levels loses and adds none.
 - The report's text: that it has every record, prints the appraisal's figures, and says "below",
   "within" or "above the range". All but its cautions is compared with an independent model, in
   src/model.tests, on generated records from three houses in four currencies, with and without a
   valuation date, an index and exclusions.
 - The cautions and the exit codes, by examples. On generated records too, that a caution comes
   exactly when a missing id joins records, or when other ids would change a piece's latest sale.
-- That a caution never changes the range. The model that the range is compared with has none.
-- That taking the later rates, premiums and levels out of the files changes nothing.
+- That a caution never changes the range.
+- That deleting the rates, premiums and levels dated after the valuation date changes nothing.
 - That the order of the records makes no difference.
 - That a run finishes without a crash, since the proofs only cover runs that do. The largest test
   has 200,000 records and 100,000 rates, with 100,000 levels or 10,000 exclusions.
