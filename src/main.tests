@@ -955,3 +955,62 @@ test "the help shows how to exclude a sale" with scenarios {
     expect run_command("--help").stdout.contains(`--exclude "ID, REASON"`)
   })
 }
+
+test "a tier whose date wasn't repeated is refused" with scenarios {
+  with_tool(() => {
+    write_sales("A1,2026-01-10,Ashby,sold,100000.00,USD,hammer,,Walnut bureau")
+    write_file(
+      "premiums.csv",
+      """
+        house,currency,since,above,percent
+        Ashby,USD,,0.00,25
+        Ashby,USD,2025-01-01,0.00,26
+        Ashby,USD,,10000.00,20
+        """,
+    )
+    expect run_command("sales.csv --currency USD --premiums premiums.csv") == refused(
+      "premiums.csv, line 4: since is blank, but the tier before it for this house and currency "
+        + "has a date. Fill in its since, or move it under the other undated tiers"
+    )
+  })
+}
+
+test "undated tiers may follow dated ones, and be apart from each other" with scenarios {
+  with_tool(() => {
+    write_sales("""
+      A1,2026-01-10,Ashby,sold,100000.00,USD,hammer,,Walnut bureau
+      A2,2024-06-01,Ashby,sold,100000.00,USD,hammer,,Oak bureau
+      """)
+    write_file(
+      "premiums.csv",
+      """
+        house,currency,since,above,percent
+        Ashby,USD,2025-01-01,0.00,26
+        Ashby,USD,2025-01-01,10000.00,20
+        Ashby,USD,,0.00,25
+        Ashby,GBP,2025-01-01,0.00,27
+        Corwin,USD,2025-01-01,0.00,28
+        Ashby,USD,,5000.00,15
+        """,
+    )
+    expect run_command("sales.csv --currency USD --premiums premiums.csv") == reported("""
+      Value range: USD 115,500.00 to 120,600.00, with buyer's premium
+      Median:      USD 118,050.00
+      Counted:     2 of 2 records
+      Method:      from the lowest price to the highest
+
+      Cautions
+        - Fewer than five sales were counted, so the range is only a rough guide.
+
+      A1  2026-01-10  Ashby  Walnut bureau
+        Counted at USD 120,600.00, within the range.
+        USD 100,000.00 hammer + 20,600.00 premium = USD 120,600.00
+        The premium is 26% of 10,000.00 + 20% of 90,000.00.
+
+      A2  2024-06-01  Ashby  Oak bureau
+        Counted at USD 115,500.00, within the range.
+        USD 100,000.00 hammer + 15,500.00 premium = USD 115,500.00
+        The premium is 25% of 5,000.00 + 15% of 95,000.00.
+      """)
+  })
+}
