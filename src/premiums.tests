@@ -2,6 +2,11 @@ import ./sheet { Mistake }
 
 fn read_lines(lines: Str) -> Premiums { read("house,currency,since,above,percent\n{lines}") }
 
+fn mistake_in(lines: Str) -> Text {
+  _ = read_lines(lines) catch e { return "{e.line}: {e.message}" }
+  "no mistake"
+}
+
 fn Premiums.on_1000(self, house: Str, currency: Currency, date: Str) -> Amount? {
   day = Date.parse(date) else panic("that's a date")
   @find(house, currency, day).map(found => found.premium(1000))
@@ -81,4 +86,53 @@ test "the first mistake in the file is the one that's reported" {
 test "new terms replace the old, though their house's name was pasted from its page" {
   premiums = read_lines("Ashby,GBP,,0,20\nAshby\u{200b},GBP,2025-01-01,0,26")
   expect premiums.on_1000("Ashby", "GBP", "2026-01-01") == 260
+}
+
+fn Heading.line(self, above: Int, percent: Int) -> Text {
+  since = if @since == 0 { "" } else { "2026-01-0{@since}" }
+  "{@house.name},{@code.name},{since},{above},{percent}\n"
+}
+
+test "a date that isn't repeated never changes a premium unnoticed" (
+  drawn: List<Heading>,
+  forgotten: u8,
+) {
+  var meant = "", typed = ""
+  for at, heading in Set.of(drawn.first_items(8)).keys() {
+    first = heading.line(0, at + 20)
+    meant.add(first + heading.line(100 * (at + 1), at + 1))
+    since = if (forgotten >> at) & 1 == 1 { 0 } else { heading.since }
+    typed.add(first + Heading { ..heading, since }.line(100 * (at + 1), at + 1))
+  }
+
+  premiums = read_lines(typed) catch _ {
+    expect typed != meant
+    return
+  }
+
+  expect premiums == read_lines(meant)
+}
+
+test "tiers may come in any order, except an undated upper tier after a dated one" (
+  drawn: List<(Heading, Bool)>,
+) {
+  // Every set gets its first tier, at the end if it wasn't drawn.
+  rows = Set.of(drawn + drawn.map(((heading, _)) => (heading, false))).keys()
+  lines = rows.map(((heading, is_upper)) => {
+    house = if is_upper { heading.house.name.upper_ascii() } else { Text(heading.house.name) }
+    heading.line(if is_upper { 600 } else { 0 }, 25).replace(heading.house.name, house)
+  })
+
+  for at, (heading, is_upper) in rows {
+    nearest = rows[..at].last_where(((other, _)) => {
+      other.house == heading.house and other.code == heading.code
+    })
+
+    if is_upper and heading.since == 0 and nearest is some((above, _)) and above.since != 0 {
+      expect mistake_in(lines.join("")).starts_with("{at + 2}: since is blank")
+      return
+    }
+  }
+
+  expect mistake_in(lines.join("")) == "no mistake"
 }
