@@ -93,6 +93,10 @@ once is a mistake, so keep all your rates in one file, and all your premiums in 
 | `since` | The day on which this set of tiers replaced the one before, or blank for the oldest set. |
 | `above`, `percent` | The percentage charged on the part of a bid from this amount up to the next tier. The first tier starts at 0. |
 
+**Repeat the date on every tier of a dated set.** A tier with a blank `since` and an `above` over 0
+is a mistake if the nearest row above it for the same house and currency has a date. Fill in its
+`since`, or move it under the other undated tiers. Otherwise tiers may come in any order.
+
 | Rates | |
 |-|-|
 | `date`, `from`, `to`, `rate` | On that date, one `from` bought `rate` of `to`. It works in both directions. |

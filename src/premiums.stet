@@ -67,10 +67,21 @@ fn Terms.first_day(self) -> Int {
 
 pub fn read(text: Str) -> Premiums {
   var by_terms = Map<(Saleroom, Date?), Map<Amount, (Percent, Row)>>()
+  var last_since = Map<Saleroom, Date?>()
   sheet.each_row(text, ["house", "currency", "since", "above", "percent"], row => {
     since = if row.is_blank("since") { none } else { row.date("since") }
     room = saleroom(row.name("house"), row.currency("currency"))
     above = read_above(row)
+
+    // This may be a tier of the dated set, whose date wasn't repeated. The file can't show which.
+    if since is none and above > 0 and last_since.get(room) is some(some(_)) {
+      fail row.mistake(
+        "since is blank, but the tier before it for this house and currency has a date. "
+          + "Fill in its since, or move it under the other undated tiers"
+      )
+    }
+
+    last_since[room] = since
     edit tiers = by_terms.get_or_insert((room, since), Map())
     if tiers.has(above) {
       fail row.mistake("another tier for this house, currency and date starts at the same amount")

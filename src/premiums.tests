@@ -51,7 +51,8 @@ type Day = Int where 0 <= it <= 4  // 0 stands for a blank date.
 data Heading { house: House, code: Code, since: Day }
 
 test "every tier that's read goes to its own house, currency and date" (generated: List<Heading>) {
-  headings = Set.of(generated).keys()
+  // The undated sets come first, since their upper tiers can't follow a dated one.
+  headings = Set.of(generated).keys().sorted_by(heading => heading.since != 0)
 
   // Each heading's tiers are apart from each other in the file, and the upper one comes first.
   var lines = ""
