@@ -1014,3 +1014,18 @@ test "undated tiers may follow dated ones, and be apart from each other" with sc
       """)
   })
 }
+
+test "a stray quote in the header doesn't lose a record" with scenarios {
+  with_tool(() => {
+    write_file(
+      "sales.csv",
+      """
+        id,date,house,status,price,currency,basis,earlier,description,"width
+        A1,2025-01-10,Ashby,sold,9000,USD,total,,Oak chest,36"
+        A2,2026-01-11,Ashby,sold,10000,USD,total,,Elm chest,
+        """,
+    )
+    expect run_command("sales.csv --currency USD")
+      == refused("sales.csv, line 1: a quote isn't closed until a later row")
+  })
+}
