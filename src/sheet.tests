@@ -63,6 +63,40 @@ test "stray quotes on two rows are a mistake, wherever they are" {
   expect rows(text, header.map(name => name[..])) fails Mistake { .. }
 }
 
+fn mistake_in(text: Str, columns: [Str]) -> Text {
+  _ = rows(text, columns) catch e { return "{e.line}: {e.message}" }
+  "no mistake"
+}
+
+test "quotes that would be refused for hiding a row are refused in the header too" {
+  cells = realistic_rows[each(0..4)].split(',').map(cell => Text(cell))
+  separator = each(",", ";", "\t", "|")
+  header = List.filled_by(cells.size, at => "c{at}")
+  var upper = copy header, lower = copy cells
+  at = each(0..cells.size)
+  (upper[at], lower[at]) = each(("\"", "\""), ("\"width", "36\""))
+  lines: List<List<Text>> = if each(false, true) {
+    [upper, lower, cells]
+  } else {
+    [upper, cells, lower, cells]
+  }
+
+  text = lines.map(line => line.join(separator)).join(each("\n", "\r\n"))
+
+  // The quote may be in a column that's wanted, or in one that's ignored.
+  wanted = header[..each(2, header.size)].map(name => name[..])
+  problem = "a quote isn't closed until a later row"
+  expect mistake_in("{header.join(separator)}\n{text}", wanted) == "2: {problem}"
+  expect mistake_in(text, wanted) == "1: {problem}"
+}
+
+test "a heading may have a line break and separators exactly when a cell may" (gaps: List<Bool>) {
+  words = gaps.first_items(6).map(is_spaced => if is_spaced { ", page" } else { ",page" })
+  quoted = "\"Source\nname{words.join("")}\""
+  as_cell = mistake_in("a,b,c\n1,2,{quoted}\n", ["a", "b"])
+  expect mistake_in("a,b,{quoted}\n1,2,3\n", ["a", "b"]) == as_cell.replace("2:", "1:")
+}
+
 test "a description may have line breaks, and any number of commas" {
   description = "Bureau{", oak".repeat(each(0..6))}\nEnglish{", 1725".repeat(each(0..6))}"
   cell = "\"{description}\""
