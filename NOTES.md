@@ -35,8 +35,9 @@
   records can't share an id.
 - `passed` and `bought in` mean `unsold`. An unsold lot is treated as a withdrawn one is.
 - Cells may be separated by semicolons, tabs or bars, but a decimal mark is always a point.
-- A quoted cell may have line breaks. But if it also has a row's worth of separators, mostly with no
-  space after them, it's a mistake, since stray quotes have probably hidden a row in it.
+- A quoted cell or heading may have line breaks. But if it also has a row's worth of separators,
+  mostly with no space after them, it's a mistake, since stray quotes have probably hidden a row in
+  it. In the header, that's reported ahead of a missing column.
 - Amounts have at most two decimal places, in every currency. Percentages have four, and rates and
   index levels 12.
 - The premium is worked out in the sale's currency and rounded to the cent, and then the total is

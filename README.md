@@ -172,9 +172,10 @@ they've been read:
 
 The proofs stop at reading and at printing. These are only tested:
 - Reading the files and the options, and which spellings are the same id or house. So it isn't
-  proved that every row becomes a record, and stray quotes can still hide one: check the number of
-  records on the report's `Counted` line. Of reading, it's only proved that no two records share an
-  id, and that sorting the rates or the levels loses and adds none.
+  proved that every row becomes a record. Stray quotes can still hide one, in a cell or a heading,
+  as when a space follows most of its separators: check the number of records on the report's
+  `Counted` line. Of reading, it's only proved that no two records share an id, and that sorting the
+  rates or the levels loses and adds none.
 - The report's text: that it has every record, prints the appraisal's figures, and says "below",
   "within" or "above the range". All but its cautions is compared with an independent model, in
   src/model.tests, on generated records from three houses in four currencies, with and without a

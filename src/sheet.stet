@@ -22,19 +22,25 @@ fn read_rows(text: Str, columns: [Str], handle: fn(Row) fails Mistake) {
   separator = csv.guess_separator(text)
   var reader = csv.reader(text, separator)
   header: List<Text> = if reader.next() { reader.row.map(name => spelling.key(name)) } else { [] }
+
+  // A row has every wanted column, so a header that's shorter doesn't give a row's size.
+  check_quotes(reader, separator, max(header.size, columns.size))
   positions = columns.map(column => find_column(header, column, reader.line))
   while reader.next() {
     if reader.row.size != header.size {
       fail csv.ParseError { line: reader.line, kind: :wrong_cell_count }
     }
 
-    if reader.row.any(cell => hides_a_row(cell, separator, header.size)) {
-      fail Mistake { line: reader.line, message: "a quote isn't closed until a later row" }
-    }
-
+    check_quotes(reader, separator, header.size)
     var cells = Map<Text, Text>()
     for i, column in columns { cells[column] = spelling.tidy(reader.row[positions[i]]) }
     if cells.any((_, cell) => not cell.is_empty()) { handle(Row { line: reader.line, cells }) }
+  }
+}
+
+fn check_quotes(reader: csv.Reader, separator: csv.Separator, row_size: Size) {
+  if reader.row.any(cell => hides_a_row(cell, separator, row_size)) {
+    fail Mistake { line: reader.line, message: "a quote isn't closed until a later row" }
   }
 }
 

@@ -97,6 +97,11 @@ test "a heading may have a line break and separators exactly when a cell may" (g
   expect mistake_in("a,b,{quoted}\n1,2,3\n", ["a", "b"]) == as_cell.replace("2:", "1:")
 }
 
+test "a title of two lines isn't taken for a hidden row" {
+  expect mistake_in("\"Bureaus\n2026\"\na,b\n1,2\n", ["a", "b"])
+    == `1: the header has no column named "a"`
+}
+
 test "a description may have line breaks, and any number of commas" {
   description = "Bureau{", oak".repeat(each(0..6))}\nEnglish{", 1725".repeat(each(0..6))}"
   cell = "\"{description}\""
