@@ -1029,3 +1029,92 @@ test "a stray quote in the header doesn't lose a record" with scenarios {
       == refused("sales.csv, line 1: a quote isn't closed until a later row")
   })
 }
+
+test "punctuation in a description doesn't get the sales refused" with scenarios {
+  with_tool(() => {
+    write_file(
+      "sales.csv",
+      """
+        id;date;house;status;price;currency;basis;earlier;description
+        A1;2026-01-10;Ashby;sold;9000;USD;total;;"Walnut bureau, English
+        Restored, later feet"
+        A2;2026-01-11;Ashby;sold;10000;USD;total;;"Oak bureau, Welsh
+        Hartley Hall, Kent"
+        """,
+    )
+    expect run_command("sales.csv --currency USD") == reported("""
+      Value range: USD 9,000.00 to 10,000.00, with buyer's premium
+      Median:      USD 9,500.00
+      Counted:     2 of 2 records
+      Method:      from the lowest price to the highest
+
+      Cautions
+        - Fewer than five sales were counted, so the range is only a rough guide.
+
+      A1  2026-01-10  Ashby  Walnut bureau, English Restored, later feet
+        Counted at USD 9,000.00, within the range.
+        USD 9,000.00 already includes the premium.
+
+      A2  2026-01-11  Ashby  Oak bureau, Welsh Hartley Hall, Kent
+        Counted at USD 10,000.00, within the range.
+        USD 10,000.00 already includes the premium.
+      """)
+  })
+}
+
+test "punctuation in a column that's ignored doesn't get rates or levels refused" with scenarios {
+  with_tool(() => {
+    write_sales("A1,2025-01-10,Ashby,sold,8000.00,GBP,total,,Walnut bureau")
+    write_file(
+      "rates.csv",
+      """
+        date;from;to;rate;"Source
+        (name, page)"
+        2025-01-02;GBP;USD;1.25;Bank, 4
+        """,
+    )
+    write_file(
+      "index.csv",
+      """
+        date;level;Source, title, page, note
+        2025-01-01;100;ONS, CPI
+        2026-01-01;110;ONS, CPI
+        """,
+    )
+    run = run_command("sales.csv -c USD --rates rates.csv --as-of 2026-02-01 --index index.csv")
+    expect run == reported("""
+      Value range: USD 11,000.00 to 11,000.00, with buyer's premium
+      Median:      USD 11,000.00
+      Counted:     1 of 1 record
+      Method:      from the lowest price to the highest
+      As of:       2026-02-01, at index level 110 (2026-01-01)
+      Unadjusted:  USD 10,000.00 to 10,000.00, median 10,000.00
+
+      Cautions
+        - Fewer than five sales were counted, so the range is only a rough guide.
+
+      A1  2025-01-10  Ashby  Walnut bureau
+        Counted at USD 11,000.00, within the range.
+        GBP 8,000.00 already includes the premium.
+        GBP 8,000.00 = USD 10,000.00, at 1.25 USD per GBP (2025-01-02)
+        USD 10,000.00 x 110 / 100 = USD 11,000.00, from the index level of 2025-01-01
+      """)
+  })
+}
+
+test "punctuation in a description doesn't get the wrong column called missing" with scenarios {
+  with_tool(() => {
+    write_file(
+      "sales.csv",
+      """
+        id;date;house;status;price;currency;earlier;description
+        A1;2026-01-10;Ashby;sold;9000;USD;;"Walnut bureau, English
+        Restored, later feet"
+        A2;2026-01-11;Ashby;sold;10000;USD;;"Oak bureau, Welsh
+        Hartley Hall, Kent"
+        """,
+    )
+    expect run_command("sales.csv --currency USD")
+      == refused(`sales.csv, line 1: the header has no column named "basis"`)
+  })
+}
