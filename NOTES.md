@@ -25,6 +25,9 @@
     report mentions neither.
 13. An excluded sale's price never affects my range.
 14. Every excluded sale is in the report, with my reason.
+15. A file gives the same report whichever of the four separators I save it with, unless the rule
+    for stray quotes refuses it.
+16. Quotes that would be refused for hiding a row are refused in the header too.
 
 ## Other rules
 - The first mistake in a file stops the run, with its line, and no range is printed. A set of tiers
@@ -34,7 +37,9 @@
   characters and the style of an apostrophe or a dash don't matter either, but accents do. Two
   records can't share an id.
 - `passed` and `bought in` mean `unsold`. An unsold lot is treated as a withdrawn one is.
-- Cells may be separated by semicolons, tabs or bars, but a decimal mark is always a point.
+- A decimal mark is always a point, whatever the separator.
+- If no separator gives the header all its columns, the mistake is found with the one that gives it
+  the most.
 - A quoted cell or heading may have line breaks. But if it also has a row's worth of separators,
   mostly with no space after them, it's a mistake, since stray quotes have probably hidden a row in
   it. In the header, that's reported ahead of a missing column.

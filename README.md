@@ -77,6 +77,9 @@ ignored. Write dates as `2026-03-31`, currencies as `GBP`, and amounts as `12500
 `"12,500.50"`. Leave out `--premiums` or `--rates` if no sale needs them. Giving either more than
 once is a mistake, so keep all your rates in one file, and all your premiums in another.
 
+Cells are separated by commas, semicolons, tabs or bars. The separator is the first of those that
+gives the header all of its columns, whatever the other headings and cells hold.
+
 | Sales | |
 |-|-|
 | `id` | Your own name for the record, with no commas or semicolons. |

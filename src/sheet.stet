@@ -19,7 +19,7 @@ pub fn each_row(text: Str, columns: [Str], handle: fn(Row) fails Mistake) {
 
 // This doesn't use csv.named_reader, which refuses a repeated heading even if it isn't wanted.
 fn read_rows(text: Str, columns: [Str], handle: fn(Row) fails Mistake) {
-  separator = csv.guess_separator(text)
+  separator = find_separator(text, columns)
   var reader = csv.reader(text, separator)
   header: List<Text> = if reader.next() { reader.row.map(name => spelling.key(name)) } else { [] }
 
@@ -36,6 +36,28 @@ fn read_rows(text: Str, columns: [Str], handle: fn(Row) fails Mistake) {
     for i, column in columns { cells[column] = spelling.tidy(reader.row[positions[i]]) }
     if cells.any((_, cell) => not cell.is_empty()) { handle(Row { line: reader.line, cells }) }
   }
+}
+
+const separators: [csv.Separator] = [',', ';', '\t', '|']
+
+// Returns the first separator that gives the header all of `columns`. If none does, it returns the
+// one that comes closest, so that the mistake that's reported is a real one. A guess settles ties.
+fn find_separator(text: Str, columns: [Str]) -> csv.Separator {
+  for separator in separators {
+    if header_fit(text, separator, columns) == (columns.size, true) { return separator }
+  }
+
+  candidates: List<csv.Separator> = [csv.guess_separator(text)] + separators
+  candidates.max_by(separator => header_fit(text, separator, columns))
+    else panic("there are separators to choose from")
+}
+
+// Returns how many of `columns` the header has, as far as it can be read, and whether it all can.
+fn header_fit(text: Str, separator: csv.Separator, columns: [Str]) -> (Int, Bool) {
+  var reader = csv.reader(text, separator)
+  is_readable = reader.next() catch _ { false }
+  header = reader.row.map(name => spelling.key(name))
+  (columns.count(column => header.has(column)), is_readable)
 }
 
 fn check_quotes(reader: csv.Reader, separator: csv.Separator, row_size: Size) {
