@@ -1118,3 +1118,54 @@ test "punctuation in a description doesn't get the wrong column called missing" 
       == refused(`sales.csv, line 1: the header has no column named "basis"`)
   })
 }
+
+test "pasted text that reads the same matches, and is printed as it came" with scenarios {
+  with_tool(() => {
+    write_sales("""
+      A-1,2025-01-10,Ashby\u{ff07}s,sold,7200.00,USD,hammer,,Dish
+      A-2,2026-01-11,Ashby\u{2032}s,sold,8000.00,USD,hammer,A\u{ff0d}1,Plate
+      B1,2025-02-10,Ashby\u{201b}s,sold,8800.00,USD,hammer,,Hartley bowl
+      B2,2026-02-11,Corwin,sold,12000.00,USD,total,,Hartley bowl\u{200b}
+      C1,2025-03-10,Corwin,sold,13000.00,USD,total,,\u{bc31}\u{c790}
+      C2,2026-03-11,Corwin,sold,14000.00,USD,total,,\u{1107}\u{1162}\u{11a8}\u{110c}\u{1161}
+      """)
+    write_file("premiums.csv", "house,currency,since,above,percent\nAshby's,USD,,0.00,25\n")
+    expect run_command("sales.csv --currency USD --premiums premiums.csv") == reported("""
+      Value range: USD 11,000.00 to 13,000.00, with buyer's premium
+      Median:      USD 12,000.00
+      Counted:     5 of 6 records
+      Method:      the middle prices, passing over the lowest and the highest
+
+      Cautions
+        - Possible resale: B1, B2 are described alike, but no reference links them, so they're treated as different pieces.
+        - Possible resale: C1, C2 are described alike, but no reference links them, so they're treated as different pieces.
+
+      A-1  2025-01-10  Ashby\u{ff07}s  Dish
+        Left out: the same piece's latest sale is A-2, on 2026-01-11.
+        USD 7,200.00 hammer + 1,800.00 premium = USD 9,000.00
+        The premium is 25% of 7,200.00.
+
+      A-2  2026-01-11  Ashby\u{2032}s  Plate
+        Counted at USD 10,000.00, below the range.
+        USD 8,000.00 hammer + 2,000.00 premium = USD 10,000.00
+        The premium is 25% of 8,000.00.
+
+      B1  2025-02-10  Ashby\u{201b}s  Hartley bowl
+        Counted at USD 11,000.00, within the range.
+        USD 8,800.00 hammer + 2,200.00 premium = USD 11,000.00
+        The premium is 25% of 8,800.00.
+
+      B2  2026-02-11  Corwin  Hartley bowl\u{200b}
+        Counted at USD 12,000.00, within the range.
+        USD 12,000.00 already includes the premium.
+
+      C1  2025-03-10  Corwin  \u{bc31}\u{c790}
+        Counted at USD 13,000.00, within the range.
+        USD 13,000.00 already includes the premium.
+
+      C2  2026-03-11  Corwin  \u{1107}\u{1162}\u{11a8}\u{110c}\u{1161}
+        Counted at USD 14,000.00, above the range.
+        USD 14,000.00 already includes the premium.
+      """)
+  })
+}
