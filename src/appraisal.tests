@@ -1,6 +1,7 @@
 import random
 import ./premiums
 import ./samples
+import ./spelling
 
 fn appraised(lines: [Str], requests: [Text] = []) -> Appraisal {
   records = samples.records(lines)
@@ -77,8 +78,11 @@ table Glyph  | forms: [Str] {
   e_acute    | ["é", "É", "e\u{301}", "e\u{200d}\u{301}"]
   one        | ["1"]
   two        | ["2"]
-  apostrophe | ["'", "’", "‘", "ʼ", "´", "`"]
-  hyphen     | ["-", "\u{2010}", "\u{2011}", "–", "—"]
+  apostrophe | ["'", "’", "‘", "ʼ", "´", "`", "\u{ff07}", "\u{201b}", "\u{2032}"]
+  hyphen     | ["-", "\u{2010}", "\u{2011}", "–", "—", "\u{ff0d}"]
+  i          | ["i", "I"]
+  dotted_i   | ["İ", "I\u{307}"]
+  dotless_i  | ["ı"]
   gap_and_e  | [" e", "  e", "\u{a0}e", " \u{200b} e"]
 }
 
@@ -108,4 +112,13 @@ test "ids and houses match exactly when they read alike" (a: List<Glyph>, b: Gly
   )
   expect (appraisal.treatments[0] is :resold(_, _)) == (name == other)
   expect (appraisal.treatments[1] is :counted(_)) == (name == other)
+}
+
+test "every form of a character matches its own forms, and no others" {
+  (a, b) = (each(Glyph.all), each(Glyph.all))
+  for first in a.forms {
+    for second in b.forms {
+      expect (spelling.key("n{first}") == spelling.key("n{second}")) == (a == b)
+    }
+  }
 }

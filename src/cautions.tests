@@ -293,3 +293,40 @@ test "the adjusted prices decide whether a range is scattered, and not what buye
   expect is_scattered_with_index("100")
   expect not is_scattered_with_index("300")
 }
+
+fn are_described_alike(first: Str, second: Str) -> Bool {
+  lines = ["x,2026-01-01,A,sold,1,USD,total,,{first}", "y,2026-01-01,A,sold,1,USD,total,,{second}"]
+  cautions_for(lines.map(line => line[..])).any(caution => caution.starts_with("Possible resale"))
+}
+
+test "no invisible character hides a suspected resale, wherever it is" {
+  for code in 0..0xf_0000 {
+    c = Char.of(u32(code)) else continue
+    if not unicode.is_default_ignorable(c) { continue }
+    expect wording("{c}Hart{c}ley {c} \u{1107}{c}\u{1162}\u{11a8}자{c}") == wording("Hartley 백자")
+  }
+
+  for c in "\u{200b}\u{2060}\u{feff}".chars {
+    expect are_described_alike("Hartley bowl", "Hartley bowl{c}")
+  }
+}
+
+test "no letter hides a suspected resale by being decomposed" {
+  for code in 0..0x2_0000 {
+    c = Char.of(u32(code)) else continue
+    decomposed = unicode.nfd("{c}")
+    if decomposed != "{c}" { expect wording("a{c}") == wording("a{decomposed}") }
+  }
+}
+
+test "descriptions ignore the style of a dash or an apostrophe, and a Turkish i" {
+  pasted = "Ashby{each("\u{ff07}", "\u{201b}", "\u{2032}")}s bowl\u{ff0d}stand"
+  expect are_described_alike("Ashby's bowl-stand", pasted)
+  expect are_described_alike("Iznik tile", each("İznik tile", "ıznık tile"))
+}
+
+test "different letters, or no words that can be seen, aren't a suspected resale" {
+  (first, second) =
+    each(("백자", "배자"), ("つぼ", "つほ"), ("мой", "мои"), ("?\u{200b}", "?\u{200b}"))
+  expect not are_described_alike(first, second)
+}
