@@ -36,6 +36,12 @@
 - Ids, houses, statuses and headings match in any case. In ids, houses and headings, invisible
   characters and the style of an apostrophe or a dash don't matter either, but accents do. Two
   records can't share an id.
+- The apostrophes are `'`, `‘`, `’`, `ʼ`, `´`, the backtick, U+201B, U+2032 and U+FF07. The dashes
+  are `-`, U+2010 to U+2015, U+2212 and U+FF0D.
+- The Turkish `İ` and `ı` are letters of their own, so `ALİF ART` and `Alif Art` are two houses.
+- When descriptions are compared, case, accents, punctuation, the order of words, invisible
+  characters and whether letters are composed don't matter. Only there do `İ` and `ı` pass for `i`.
+  Text is printed as it was spelled.
 - `passed` and `bought in` mean `unsold`. An unsold lot is treated as a withdrawn one is.
 - A decimal mark is always a point, whatever the separator.
 - If no separator gives the header all its columns, the mistake is found with the one that gives it

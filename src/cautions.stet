@@ -5,6 +5,7 @@ import ./appraisal { Appraisal, Treatment }
 import ./lots { Lot }
 import ./pieces { Standing }
 import ./pricing { Footing }
+import ./spelling
 
 pub fn list(records: [Lot], outcome: Appraisal, footing: Footing) -> List<Text> {
   positions = pieces.positions(records)
@@ -83,10 +84,11 @@ fn about_suspected_resales(records: [Lot], standings: [Standing]) -> List<Text> 
   })
 }
 
-// A description's words, without regard to case, accents, punctuation or order.
+// A description's words, without regard to case, accents, punctuation, order, invisible characters
+// or whether letters are composed.
 fn wording(description: Str) -> List<Text> {
   var spaced = ""
-  for c in text_search.fold(description).chars {
+  for c in text_search.fold(unicode.nfd(spelling.plain(description))).chars {
     spaced.push_char(if unicode.is_punctuation_or_symbol(c) { ' ' } else { c })
   }
 

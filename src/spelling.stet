@@ -3,19 +3,22 @@ import unicode
 
 // Returns a key that's the same for names that read alike. A name that's pasted from a page may
 // differ from a typed one in its apostrophes and dashes, and by characters that can't be seen.
-pub fn key(name: Str) -> Text {
+pub fn key(name: Str) -> Text { unicode.name_key(tidy(plain(name))) }
+
+// Returns the characters that can be seen, with apostrophes and dashes as they'd be typed.
+pub fn plain(text: Str) -> Text {
   var visible = ""
-  for c in name.chars {
+  for c in text.chars {
     if not unicode.is_default_ignorable(c) { visible.push_char(as_typed(c)) }
   }
 
-  unicode.name_key(tidy(visible))
+  visible
 }
 
 fn as_typed(c: Char) -> Char {
   match c {
-    '’' | '‘' | 'ʼ' | '´' | '`' => '\''
-    '\u{2010}'..='\u{2015}' | '\u{2212}' => '-'  // hyphens, dashes and the minus sign
+    '’' | '‘' | 'ʼ' | '´' | '`' | '\u{201b}' | '\u{2032}' | '\u{ff07}' => '\''
+    '\u{2010}'..='\u{2015}' | '\u{2212}' | '\u{ff0d}' => '-'  // hyphens, dashes and the minus sign
     else => c
   }
 }
