@@ -1169,3 +1169,14 @@ test "pasted text that reads the same matches, and is printed as it came" with s
       """)
   })
 }
+
+test "a level that's too large is refused for that reason, with the limit" with scenarios {
+  with_tool(() => {
+    write_sales("A1,2025-01-10,Ashby,sold,9000.00,USD,total,,Walnut bureau")
+    write_file("index.csv", "date,level\n2025-01-01,9000000\n2026-01-01,10000000\n")
+    expect run_command("sales.csv --currency USD --as-of 2026-02-01 --index index.csv") == refused(
+      `index.csv, line 3: level is "10000000", which is too large: `
+        + "the limit is 9223372.036854775807"
+    )
+  })
+}
