@@ -80,6 +80,9 @@ once is a mistake, so keep all your rates in one file, and all your premiums in 
 Cells are separated by commas, semicolons, tabs or bars. The separator is the first of those that
 gives the header all of its columns, whatever the other headings and cells hold.
 
+An amount can be at most 92233720368547758.07, and a rate or an index level at most
+9223372.036854775807. Anything more is refused as too large.
+
 | Sales | |
 |-|-|
 | `id` | Your own name for the record, with no commas or semicolons. |

@@ -16,25 +16,29 @@ fn is_digits(text: Str) -> Bool {
   not text.is_empty() and text.bytes.all(byte => byte.is_digit())
 }
 
+// Why a number can't be read. One that's too large is well written, and `limit` is the largest.
+pub type BadNumber = malformed | too_large(limit: Text)
+
 // Reads digits with an optional decimal point. An exponent is refused, because a spreadsheet that
 // writes 1.23E+07 has dropped digits. So are extra places, because 1.500 may mean 1500.
-pub fn parse_decimal<D: Decimal>(text: Str) -> D? {
+pub fn parse_decimal<D: Decimal>(text: Str) -> D {
   (whole, fraction) = text.cut('.')
-  if not is_digits(whole) { return none }
-  if fraction is some(digits) and (not is_digits(digits) or digits.size > D.places) { return none }
-  D.read(text)
+  if not is_digits(whole) { fail BadNumber.malformed }
+  if fraction is some(digits) and (not is_digits(digits) or digits.size > D.places) {
+    fail BadNumber.malformed
+  }
+
+  D.read(text) else fail BadNumber.too_large(D.units(Int.max_value()).text())
 }
 
 // Reads 12500, 12500.50 or 12,500.50. Commas have to group thousands, so 12,50 isn't read as 1250.
-pub fn parse_amount(text: Str) -> Amount? {
-  value = try parse_decimal<Money>(text.replace(",", ""))
-  (whole, _) = text.cut('.')
-  grouped = value.to_int(:down).with_commas()
-  if text.count(",") > 0 and (whole != grouped or text.count(",") != grouped.count(",")) {
-    return none
+pub fn parse_amount(text: Str) -> Amount {
+  digits = text.replace(",", "")
+  if text.has(',') and (text.starts_with("0") or text != digits.with_commas()) {
+    fail BadNumber.malformed
   }
 
-  Amount.of(value)
+  Amount.of(parse_decimal<Money>(digits)) else panic("digits have no sign")
 }
 
 pub fn show(amount: Money) -> Text { amount.text().with_commas() }

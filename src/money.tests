@@ -7,11 +7,11 @@ test "amounts are read with or without thousands separators" {
 test "an amount that could be misread is refused" {
   text =
     each("", "12,50", "1.500", "1.500,00", "1,500.0,0", "-5", "1.2E+07", "$5", "1 500", "0,500")
-  expect parse_amount(text) is none
+  expect parse_amount(text) fails :malformed
 }
 
 test "an amount too large to hold is refused" {
-  expect parse_amount("92233720368547758.08") is none
+  expect parse_amount("92233720368547758.08") fails :too_large("92233720368547758.07")
 }
 
 test "what's shown reads back" (amount: Amount) { expect parse_amount(show(amount)) == amount }

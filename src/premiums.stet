@@ -119,8 +119,8 @@ fn read_above(row: Row) -> Amount {
 
 fn read_percent(row: Row) -> Percent {
   text = row.text("percent")
-  number = money.parse_decimal<Hundredths>(text.trim_suffix("%").trim())
-  percent = (if number is some(value) { Percent.of(value) } else { none })
+  digits = text.trim_suffix("%").trim()
+  percent = (Percent.of(money.parse_decimal<Hundredths>(digits)) catch _ { none })
     else fail row.unexpected("percent", "from 0 to 100, such as 26.5")
 
   // A spreadsheet may save 25% as 0.25.

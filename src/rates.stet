@@ -155,7 +155,10 @@ fn read_quote(row: Row) -> Quote {
 }
 
 pub fn read_rate(row: Row, column: Str) -> Rate {
-  number = money.parse_decimal<Ratio>(row.text(column))
-  (if number is some(value) { Rate.of(value) } else { none })
-    else fail row.unexpected(column, "a number such as 1.2745, above 0 and with at most 12 places")
+  expected = "a number such as 1.2745, above 0 and with at most 12 places"
+  number = money.parse_decimal<Ratio>(row.text(column)) catch e {
+    fail row.bad_number(column, e, expected)
+  }
+
+  Rate.of(number) else fail row.unexpected(column, expected)
 }

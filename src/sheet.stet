@@ -1,7 +1,7 @@
 // Reads the CSV files that an appraiser saves from a spreadsheet.
 import csv
 import time { Date }
-import ./money { Amount, Currency }
+import ./money { Amount, BadNumber, Currency }
 import ./spelling
 
 pub data Mistake { line: Int, message: Text }
@@ -97,6 +97,11 @@ pub fn Row.unexpected(self, column: Str, expected: Str) -> Mistake {
   @mistake("{column} is {found}, but should be {expected}")
 }
 
+pub fn Row.bad_number(self, column: Str, problem: BadNumber, expected: Str) -> Mistake {
+  :too_large(limit) = problem else return @unexpected(column, expected)
+  @mistake("{column} is \"{@text(column)}\", which is too large: the limit is {limit}")
+}
+
 pub fn Row.name(self, column: Str) -> Text {
   if @is_blank(column) { fail @unexpected(column, "filled in") }
   @text(column)
@@ -107,7 +112,9 @@ pub fn Row.date(self, column: Str) -> Date {
 }
 
 pub fn Row.amount(self, column: Str) -> Amount {
-  money.parse_amount(@text(column)) else fail @unexpected(column, "an amount such as 12500.50")
+  money.parse_amount(@text(column)) catch e {
+    fail @bad_number(column, e, "an amount such as 12500.50")
+  }
 }
 
 pub fn Row.currency(self, column: Str) -> Currency {
