@@ -1,9 +1,11 @@
 # Notes
 
 ## Open questions
-- Should excluding an earlier sale of a piece exclude the whole piece? A reason such as "a later
-  copy" is true of all its sales, but one such as "a charity sale" isn't. Today only the sale that's
-  named is excluded, so the piece still counts at its latest sale.
+- Should `İ` and `ı` be letters of their own in descriptions too? They're so in ids and houses. But
+  accents don't matter in a description, so `İznik tile` and `Iznik tile` get a caution.
+- Should rule 15 outrank the order of the separators? They clash only if one heading lists all the
+  required columns, as in `date;level;Source, date, level`. Today the comma is taken, so that file
+  is refused, though it's read when it's saved with commas.
 
 ## Rules that must always hold
 1. Every price in my range includes the buyer's premium exactly once.
@@ -76,6 +78,7 @@
 - A sale after the valuation date connects records as a withdrawn lot does, and never ties. Its
   description, like a withdrawn lot's, can make its piece a suspected resale, but only if the piece
   also sold by that date. The cautions about references take no notice of the valuation date.
+- Only the sale that I name is excluded, and not its whole piece.
 - An excluded sale is still a sale of its piece: it connects records, ties, replaces earlier sales
   and can be a suspected resale. So if it's the latest, no other stands in for it, by rule 3.
 - An excluded sale that a later one replaces is shown and listed as excluded, with my reason, by

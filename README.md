@@ -190,6 +190,6 @@ The proofs stop at reading and at printing. These are only tested:
   exactly when a missing id joins records, or when other ids would change a piece's latest sale.
 - That a caution never changes the range.
 - That deleting the rates, premiums and levels dated after the valuation date changes nothing.
-- That the order of the records makes no difference.
+- That the order of the records makes no difference, and nor does the separator.
 - That a run finishes without a crash, since the proofs only cover runs that do. The largest test
   has 200,000 records and 100,000 rates, with 100,000 levels or 10,000 exclusions.
