@@ -203,8 +203,9 @@ pub fn spread(entries: [Entry], start: Int, both_ways: Bool) -> Set<Int> {
   found
 }
 
-// NOTES.md: "Among the sales on a piece's last day, one that no other's references lead to comes
-// later, and after that the id that sorts last."
+// NOTES.md: "Of the sales on a piece's last day, the contenders are those that no other's
+// references lead to", or all of them if that leaves none. "The contender whose id sorts last is
+// the latest."
 fn latest_sale(entries: [Entry], at: Int, request: Request) -> Int {
   records = spread(entries, at, true).keys().filter(k => k < entries.size)
   sales = records.filter(k => entries[k].is_sold() and not entries[k].is_later(request))
