@@ -19,21 +19,21 @@ pub type Treatment =
   | withdrawn(listed: Text)
   | unsold(listed: Text)
 
-pub fn Treatment.counted_total(self) -> Amount? {
+pub fn Treatment.counted_price(self) -> Amount? {
   // The claims on the range call this too, so a slip here would otherwise change them with it.
   claim match self {
-    :counted(working) => result == working.total
+    :counted(working) => result == working.price()
     :unpriced(_) | :resold(_, _) | :excluded(_, _) => result is none
     :sold_later | :withdrawn(_) | :unsold(_) => result is none
   }
 
-  if self is :counted(working) { working.total } else { none }
+  if self is :counted(working) { working.price() } else { none }
 }
 
 fn Treatment.unadjusted_total(self) -> Amount? {
-  claim if self is :counted(working) { result == working.converted } else { result is none }
+  claim if self is :counted(working) { result == working.total } else { result is none }
 
-  if self is :counted(working) { working.converted } else { none }
+  if self is :counted(working) { working.total } else { none }
 }
 
 pub data Appraisal {
@@ -44,7 +44,7 @@ pub data Appraisal {
 
 pub fn appraise(records: [Lot], footing: Footing, excluded: Exclusions) -> Appraisal {
   claim result.treatments.size == records.size
-  claim result.range == estimate.of(result.treatments.filter_map(each => each.counted_total()))
+  claim result.range == estimate.of(result.treatments.filter_map(each => each.counted_price()))
 
   // With an index, the same method is also applied to what the counted sales' buyers paid.
   claim result.unadjusted
@@ -55,22 +55,20 @@ pub fn appraise(records: [Lot], footing: Footing, excluded: Exclusions) -> Appra
     }
 
   claim if result.unadjusted is some(range) {
-    result.treatments.any(each => each is :counted(working) and working.converted == range.low)
-      and result.treatments.any(
-        each => each is :counted(working) and working.converted == range.high
-      )
-  }
-
-  // Any counted sale gives a range, and its ends are the totals of counted sales.
-  claim (result.range is not none) == result.treatments.any(each => each is :counted(_))
-  claim if result.range is some(range) {
     result.treatments.any(each => each is :counted(working) and working.total == range.low)
       and result.treatments.any(each => each is :counted(working) and working.total == range.high)
   }
 
+  // Any counted sale gives a range, and its ends are the prices of counted sales.
+  claim (result.range is not none) == result.treatments.any(each => each is :counted(_))
+  claim if result.range is some(range) {
+    result.treatments.any(each => each is :counted(working) and working.price() == range.low)
+      and result.treatments.any(each => each is :counted(working) and working.price() == range.high)
+  }
+
   // No price counts as nothing.
   claim every treatment in result.treatments {
-    if treatment is :counted(working) { working.total > 0 }
+    if treatment is :counted(working) { working.price() > 0 }
   }
 
   claim if result.range is some(range) { range.low > 0 }
@@ -107,8 +105,9 @@ pub fn appraise(records: [Lot], footing: Footing, excluded: Exclusions) -> Appra
       lot.outcome is :sold(sale)
         and sale.date <= valuation.date
         and (if working.quote is some(quote) { quote.date <= valuation.date })
-        and (if working.level is some(level) { level.date <= valuation.date })
-        and (if valuation.indexing is some(indexing) { indexing.target.date <= valuation.date })
+        and (if working.adjustment is some(adjustment) {
+          adjustment.from.date <= valuation.date and adjustment.to.date <= valuation.date
+        })
     }
   }
 
@@ -171,7 +170,7 @@ pub fn appraise(records: [Lot], footing: Footing, excluded: Exclusions) -> Appra
         and pricing.restate(sale, footing) is :priced(_))
   }
 
-  // A counted total depends on nothing but the sale and the footing.
+  // A counted price depends on nothing but the sale and the footing.
   claim every i, lot in records {
     if result.treatments[i] is :counted(working) and lot.outcome is :sold(sale) {
       pricing.restate(sale, footing) == :priced(working)
@@ -181,7 +180,7 @@ pub fn appraise(records: [Lot], footing: Footing, excluded: Exclusions) -> Appra
   standings = pieces.standings(records, footing.as_of())
   treatments =
     List.filled_by(records.size, i => treat(records[i], i, standings[i].latest, footing, excluded))
-  range = estimate.of(treatments.filter_map(each => each.counted_total()))
+  range = estimate.of(treatments.filter_map(each => each.counted_price()))
   if footing.indexing() is none { return Appraisal { treatments, range, unadjusted: none } }
   unadjusted = estimate.of(treatments.filter_map(each => each.unadjusted_total()))
   Appraisal { treatments, range, unadjusted }

@@ -46,7 +46,7 @@ pub fn Index.of(levels: [Level], max_age: Size) -> Index {
 }
 
 // Why a date has no level.
-pub type Lack = no_level | stale_level(Level)
+pub type Lack = no_level | stale_level(Level, max_age: Size)
 
 // Returns the newest level that isn't after the date, unless it's too old.
 pub fn Index.level_on(self, date: Date) -> Level {
@@ -55,7 +55,7 @@ pub fn Index.level_on(self, date: Date) -> Level {
 
   level =
     @levels[..@levels.partition_point(level => level.date <= date)].last() else fail Lack.no_level
-  if time.days_between(level.date, date) > @max_age { fail Lack.stale_level(level) }
+  if time.days_between(level.date, date) > @max_age { fail Lack.stale_level(level, @max_age) }
   level
 }
 
@@ -73,8 +73,9 @@ pub spec fn Index.gives(self, level: Level, date: Date) -> Bool {
 pub spec fn Index.lacks(self, lack: Lack, date: Date) -> Bool {
   match lack {
     :no_level => every level in @levels { level.date > date }
-    :stale_level(level) =>
-      @is_newest(level, date) and time.days_between(level.date, date) > @max_age
+    :stale_level(level, max_age) => max_age == @max_age
+      and @is_newest(level, date)
+      and time.days_between(level.date, date) > @max_age
   }
 }
 

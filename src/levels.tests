@@ -16,7 +16,7 @@ test "the newest level on or before the date is used, in whatever order they're 
 test "a level is good for the allowed number of days, even if a later one is nearer" {
   index = read_lines("2020-01-01,100\n2021-01-03,110")
   expect index.level_on(date("2021-01-01")) == level(100)
-  expect index.level_on(date("2021-01-02")) fails :stale_level(Level { value: 100, .. })
+  expect index.level_on(date("2021-01-02")) fails :stale_level(Level { value: 100, .. }, 366)
 }
 
 test "the file is read as the others are" {

@@ -72,8 +72,8 @@ fn load_valuation(options: Options) -> Valuation? {
   Valuation.indexed(date, index) catch lack {
     reason = match lack {
       :no_level => "it has none on or before that day"
-      :stale_level(level) => {
-        limit = options.max_index_age.with_noun("day", "days")
+      :stale_level(level, max_age) => {
+        limit = max_age.with_noun("day", "days")
         "the last, of {level.date}, was more than {limit} old"
       }
     }

@@ -35,18 +35,28 @@ pub fn Footing.indexing(self) -> read Indexing? {
   }
 }
 
-// Each step from the recorded price to the total, kept so that the report can show it.
+// Each step from the recorded price to the one that counts, kept so that the report can show it.
 pub data Working {
   recorded: Price,
-  premium: Premium?,  // none if the recorded price includes it
-  paid: Amount,       // in the sale's own currency
-  quote: Quote?,      // none if that's the appraiser's currency
-  converted: Amount,  // in the appraiser's currency
-  level: Level?,      // the sale date's, or none if there's no index
-  total: Amount,      // the price that counts
+  premium: Premium?,        // none if the recorded price includes it
+  paid: Amount,             // in the sale's own currency
+  quote: Quote?,            // none if that's the appraiser's currency
+  total: Amount,            // what the buyer paid, in the appraiser's currency
+  adjustment: Adjustment?,  // none if there's no index
 }
 
 pub data Premium { amount: Amount, bands: List<Band> }
+
+// `price` is a total that's been brought from the sale date's level to the valuation date's.
+pub data Adjustment { from: Level, to: Level, price: Amount }
+
+// Returns the price that counts, if the sale does.
+pub fn Working.price(self) -> Amount {
+  // Claims call this too, so a slip here would otherwise change them with it.
+  claim result == if @adjustment is some(adjustment) { adjustment.price } else { @total }
+
+  @adjustment?.price else @total
+}
 
 // Why a sale can't be restated without guessing.
 pub type Gap =
@@ -70,48 +80,26 @@ pub fn restate(sale: Sale, footing: Footing) -> Pricing {
       and price.basis is :total
       and price.currency == footing.currency {
     match result {
-      :priced(working) => working.converted == price.amount
-        and (footing.indexing() is not none or working.total == price.amount)
+      :priced(working) => working.total == price.amount
+        and (footing.indexing() is not none or working.price() == price.amount)
       :unpriced(_) => footing.indexing() is not none
     }
   }
 
   working = work_out(sale, footing) catch gap { return :unpriced(gap) }
-  if working.converted == 0 { return :unpriced(:rounds_to_zero) }
-  indexing = footing.indexing() else return :priced(working)
-  adjust(working, sale.date, indexing)
+  :priced(working)
 }
 
-fn adjust(take working: Working, date: Date, indexing: Indexing) -> Pricing {
-  level = indexing.index.level_on(date) catch lack { return :unpriced(:unindexed(lack)) }
-  total = levels.adjust(working.converted, level, indexing.target) else return :unpriced(:too_large)
-  if total == 0 {
-    :unpriced(:adjusts_to_zero)
-  } else {
-    :priced(Working { ..working, level, total })
-  }
-}
-
-// The premium is added before converting, because a house's tiers are in the sale's currency.
+// Fails with the first Gap that it meets. The premium is added before converting, because a house's
+// tiers are in the sale's currency.
 fn work_out(sale: Sale, footing: Footing) -> Working {
   recorded = sale.price else fail Gap.no_price
   premium = premium_to_add(sale, recorded, footing.premiums)
   paid = Money(recorded.amount).checked_add(premium?.amount else 0) else fail Gap.too_large
-  if recorded.currency == footing.currency {
-    return Working {
-      recorded,
-      premium,
-      paid,
-      quote: none,
-      converted: paid,
-      level: none,
-      total: paid,
-    }
-  }
-
-  quote = usable_quote(recorded.currency, sale.date, footing)
-  converted = quote.convert(paid, recorded.currency) else fail Gap.too_large
-  Working { recorded, premium, paid, quote, converted, level: none, total: converted }
+  quote = quote_to_use(recorded.currency, sale.date, footing)
+  total = convert(paid, recorded.currency, quote)
+  adjustment = adjust(total, sale.date, footing)
+  Working { recorded, premium, paid, quote, total, adjustment }
 }
 
 fn premium_to_add(sale: Sale, price: Price, premiums: Premiums) -> Premium? {
@@ -126,10 +114,26 @@ fn premium_to_add(sale: Sale, price: Price, premiums: Premiums) -> Premium? {
   }
 }
 
-fn usable_quote(currency: Currency, date: Date, footing: Footing) -> Quote {
+fn quote_to_use(currency: Currency, date: Date, footing: Footing) -> Quote? {
+  if currency == footing.currency { return none }
   quote = footing.rates.latest(currency, footing.currency, date) else fail Gap.no_rate(currency)
   if time.days_between(quote.date, date) > footing.max_rate_age { fail Gap.stale_rate(quote) }
   quote
+}
+
+fn convert(paid: Amount, currency: Currency, quote: Quote?) -> Amount {
+  rate = quote else return paid
+  total = rate.convert(paid, currency) else fail Gap.too_large
+  if total == 0 { fail Gap.rounds_to_zero }
+  total
+}
+
+fn adjust(total: Amount, date: Date, footing: Footing) -> Adjustment? {
+  indexing = try footing.indexing()
+  level = indexing.index.level_on(date) catch lack { fail Gap.unindexed(lack) }
+  price = levels.adjust(total, level, indexing.target) else fail Gap.too_large
+  if price == 0 { fail Gap.adjusts_to_zero }
+  Adjustment { from: level, to: indexing.target, price }
 }
 
 // A sale is either restated, or left out for a reason that's true. So if it has a price, a premium,
@@ -137,7 +141,7 @@ fn usable_quote(currency: Currency, date: Date, footing: Footing) -> Quote {
 // priced.
 pub spec fn is_right(sale: Sale, footing: Footing, pricing: Pricing) -> Bool {
   match pricing {
-    :priced(working) => is_restated(sale, footing, working) and working.total > 0
+    :priced(working) => is_restated(sale, footing, working) and working.price() > 0
     :unpriced(gap) => has_gap(sale, footing, gap)
   }
 }
@@ -177,28 +181,24 @@ spec fn is_due(premium: Premium, sale: Sale, price: Price, premiums: Premiums) -
 spec fn is_converted(sale: Sale, footing: Footing, working: Working) -> Bool {
   currency = working.recorded.currency
   if currency == footing.currency {
-    return working.quote is none and working.converted == working.paid
+    return working.quote is none and working.total == working.paid
   }
 
   working.quote is some(quote)
     and footing.rates.is_newest(quote, currency, footing.currency, sale.date)
     and time.days_between(quote.date, sale.date) <= footing.max_rate_age
-    and working.converted.units == quote.converted_units(working.paid.units, currency)
+    and working.total.units == quote.converted_units(working.paid.units, currency)
 }
 
-// The level that's shown is the one that was used, and with no index nothing is adjusted.
+// The levels that are shown are the ones that were used, and with no index nothing is adjusted.
 spec fn is_adjusted_once(sale: Sale, footing: Footing, working: Working) -> Bool {
-  valuation = footing.valuation else return is_unadjusted(working)
-  indexing = valuation.indexing else return is_unadjusted(working)
-  working.level is some(level)
-    and indexing.index.gives(level, sale.date)
-    and indexing.index.gives(indexing.target, valuation.date)
-    and working.total.units
-      == levels.adjusted_units(working.converted.units, level, indexing.target)
-}
-
-spec fn is_unadjusted(working: Working) -> Bool {
-  working.level is none and working.total == working.converted
+  valuation = footing.valuation else return working.adjustment is none
+  indexing = valuation.indexing else return working.adjustment is none
+  working.adjustment is some(Adjustment { from, to, price })
+    and indexing.index.gives(from, sale.date)
+    and indexing.index.gives(to, valuation.date)
+    and to == indexing.target
+    and price.units == levels.adjusted_units(working.total.units, from, to)
 }
 
 pub spec fn has_gap(sale: Sale, footing: Footing, gap: Gap) -> Bool {
@@ -232,11 +232,11 @@ pub spec fn has_gap(sale: Sale, footing: Footing, gap: Gap) -> Bool {
       :unknown => false
     }
     :rounds_to_zero => any working: Working {
-      is_as_paid(sale, footing, working) and working.converted == 0
+      is_as_paid(sale, footing, working) and working.total == 0
     }
     :unindexed(lack) => footing.indexing() is some(indexing)
       and indexing.index.lacks(lack, sale.date)
-      and any working: Working { is_as_paid(sale, footing, working) and working.converted > 0 }
+      and any working: Working { is_as_paid(sale, footing, working) and working.total > 0 }
     :adjusts_to_zero => adjusts_to(sale, footing, units => units == 0)
   }
 }
@@ -244,9 +244,9 @@ pub spec fn has_gap(sale: Sale, footing: Footing, gap: Gap) -> Bool {
 // True if the sale has no gap before it's adjusted, and its adjusted price passes the test.
 spec fn adjusts_to(sale: Sale, footing: Footing, passes: fn(Int) -> Bool) -> Bool {
   footing.indexing() is some(indexing) and any working: Working {
-    is_as_paid(sale, footing, working) and working.converted > 0 and any level: Level {
+    is_as_paid(sale, footing, working) and working.total > 0 and any level: Level {
       indexing.index.gives(level, sale.date)
-        and passes(levels.adjusted_units(working.converted.units, level, indexing.target))
+        and passes(levels.adjusted_units(working.total.units, level, indexing.target))
     }
   }
 }

@@ -7,11 +7,12 @@ fn restated(date: Str, price: Str) -> Pricing {
 
 test "a sale comes to the same total whether or not its record includes the premium" {
   expect restated("2026-01-01", each("2000,GBP,hammer", "2450,GBP,total"))
-    is :priced(Working { paid: 2450, total: 4900, .. })
+    is :priced(Working { paid: 2450, total: 4900, adjustment: none, .. })
 }
 
 test "tiers apply in the sale's currency, before it's converted" {
-  expect restated("2026-01-01", "1000,GBP,hammer") is :priced(Working { total: 2500, .. })
+  expect restated("2026-01-01", "1000,GBP,hammer")
+    is :priced(Working { total: 2500, adjustment: none, .. })
 }
 
 test "a rate is good for the allowed number of days after its date, and not before it" {
@@ -41,16 +42,16 @@ fn indexed(date: Str, price: Str) -> Pricing {
 }
 
 test "the index applies after the premium and the conversion" {
-  expect indexed("2026-01-01", each("2000,GBP,hammer", "2450,GBP,total"))
-    is :priced(Working { paid: 2450, converted: 4900, total: 7350, .. })
+  expect indexed("2026-01-01", each("2000,GBP,hammer", "2450,GBP,total")) is :priced(working)
+    and (working.paid, working.total, working.price()) == (2450, 4900, 7350)
 }
 
 test "the index's gaps are looked for after the others" {
   expect indexed("2019-12-31", "1,GBP,total") == :unpriced(:no_rate("GBP"))
   expect indexed("2019-12-31", "1,USD,total") == :unpriced(:unindexed(:no_level))
-  expect indexed("2025-12-31", "1,USD,total") is :unpriced(:unindexed(:stale_level(_)))
+  expect indexed("2025-12-31", "1,USD,total") is :unpriced(:unindexed(:stale_level(_, 366)))
   expect indexed("2020-01-01", "0.03,USD,total") == :unpriced(:adjusts_to_zero)
-  expect indexed("2020-01-01", "0.04,USD,total") is :priced(Working { total: 0.01, .. })
+  expect indexed("2020-01-01", "0.04,USD,total") is :priced(working) and working.price() == 0.01
 }
 
 test "an adjusted price too large to hold is a gap too" {

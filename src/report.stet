@@ -5,7 +5,7 @@ import ./cautions
 import ./estimate { Estimate }
 import ./lots { Lot }
 import ./money { Amount, Currency }
-import ./pricing { Footing, Gap, Premium, Pricing, Working }
+import ./pricing { Adjustment, Footing, Gap, Premium, Pricing, Working }
 import ./rates { Quote, Rate }
 
 pub fn write(records: [Lot], outcome: Appraisal, footing: Footing) -> Text {
@@ -31,9 +31,9 @@ fn cash(amount: Amount, currency: Currency) -> Text { "{currency} {money.show(am
 fn show_rate(rate: Rate) -> Text { rate.text().without_trailing_zeros() }
 
 fn summary(outcome: Appraisal, currency: Currency) -> List<Text> {
-  totals = outcome.treatments.filter_map(each => each.counted_total())
+  prices = outcome.treatments.filter_map(each => each.counted_price())
   all_records = outcome.treatments.size.with_noun("record", "records")
-  tally = "Counted:     {totals.size.with_commas()} of {all_records}"
+  tally = "Counted:     {prices.size.with_commas()} of {all_records}"
   range = outcome.range else return ["Value range: none, since no sale could be counted", tally]
   method = match range.set_aside {
     0 => "from the lowest price to the highest"
@@ -68,8 +68,8 @@ fn heading(lot: Lot) -> Text {
 fn explain(treatment: Treatment, records: [Lot], range: Estimate?, footing: Footing) -> List<Text> {
   match treatment {
     :counted(working) => {
-      place = placement(working.total, range else panic("a counted sale makes a range"))
-      ["Counted at {cash(working.total, footing.currency)}, {place}."] + steps(working, footing)
+      place = placement(working.price(), range else panic("a counted sale makes a range"))
+      ["Counted at {cash(working.price(), footing.currency)}, {place}."] + steps(working, footing)
     }
     :unpriced(gap) => ["Left out: {describe_gap(gap, footing)}."]
     :resold(latest, priced) => explain_resale(records[latest], priced, footing)
@@ -116,16 +116,14 @@ fn steps(working: Working, footing: Footing) -> List<Text> {
   }
 
   if working.quote is some(quote) {
-    lines.push("{paid} = {cash(working.converted, footing.currency)}, at {describe_quote(quote)}")
+    lines.push("{paid} = {cash(working.total, footing.currency)}, at {describe_quote(quote)}")
   }
 
-  if working.level is some(level) {
-    indexing = footing.indexing() else panic("only an index gives a level")
-    ratio = "{show_rate(indexing.target.value)} / {show_rate(level.value)}"
-    lines.push(
-      "{cash(working.converted, footing.currency)} x {ratio} = "
-        + "{cash(working.total, footing.currency)}, from the index level of {level.date}"
-    )
+  if working.adjustment is some(Adjustment { from, to, price }) {
+    total = cash(working.total, footing.currency)
+    ratio = "{show_rate(to.value)} / {show_rate(from.value)}"
+    adjusted = cash(price, footing.currency)
+    lines.push("{total} x {ratio} = {adjusted}, from the index level of {from.date}")
   }
 
   lines
@@ -155,9 +153,8 @@ fn describe_gap(gap: Gap, footing: Footing) -> Text {
     :too_large => "its total is too large to work out"
     :rounds_to_zero => "it converts to {cash(0, footing.currency)}"
     :unindexed(:no_level) => "there's no index level on or before this date"
-    :unindexed(:stale_level(level)) => {
-      indexing = footing.indexing() else panic("only an index gives a level")
-      limit = indexing.index.max_age.with_noun("day", "days")
+    :unindexed(:stale_level(level, max_age)) => {
+      limit = max_age.with_noun("day", "days")
       "the last index level, of {level.date}, was more than {limit} old"
     }
     :adjusts_to_zero => "it's adjusted to {cash(0, footing.currency)}"

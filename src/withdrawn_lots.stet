@@ -27,7 +27,7 @@ pub proof fn only_sales_and_their_chains_matter(
 
   same_latest_sales(a, b, footing.as_of())
   if appraise(a, footing, excluded) returns x and appraise(b, footing, excluded) returns y {
-    same_totals(a, x.treatments, b, y.treatments, footing.as_of())
+    same_prices(a, x.treatments, b, y.treatments, footing.as_of())
   }
 }
 

@@ -28,7 +28,7 @@ proof fn same_counted_prices(a: [Treatment], b: [Treatment]) {
     if a[i] is :counted(_) or b[i] is :counted(_) { a[i] == b[i] }
   }
 
-  claim a.filter_map(each => each.counted_total()) == b.filter_map(each => each.counted_total())
+  claim a.filter_map(each => each.counted_price()) == b.filter_map(each => each.counted_price())
   claim a.filter_map(each => each.unadjusted_total())
     == b.filter_map(each => each.unadjusted_total())
 

@@ -22,29 +22,29 @@ proof fn same_latest_sales(a: [Lot], b: [Lot], as_of: Date?) {
   }
 }
 
-proof fn same_totals(a: [Lot], of_a: [Treatment], b: [Lot], of_b: [Treatment], as_of: Date?) {
+proof fn same_prices(a: [Lot], of_a: [Treatment], b: [Lot], of_b: [Treatment], as_of: Date?) {
   require of_a.size == a.size, of_b.size == b.size, sales(a, as_of) == sales(b, as_of)
   require every i, lot in a { lot.is_sold_by(as_of) or of_a[i] is not :counted(_) }
   require every j, lot in b { lot.is_sold_by(as_of) or of_b[j] is not :counted(_) }
   require every i in 0..a.size {
     every j in 0..b.size {
-      if a[i] == b[j] { of_a[i].counted_total() == of_b[j].counted_total() }
+      if a[i] == b[j] { of_a[i].counted_price() == of_b[j].counted_price() }
     }
   }
 
-  claim of_a.filter_map(each => each.counted_total())
-    == of_b.filter_map(each => each.counted_total())
+  claim of_a.filter_map(each => each.counted_price())
+    == of_b.filter_map(each => each.counted_price())
 
   decreases a.size + b.size
 
   i = a.size - 1
   j = b.size - 1
   if i >= 0 and not a[i].is_sold_by(as_of) {
-    same_totals(a[..i], of_a[..i], b, of_b, as_of)
+    same_prices(a[..i], of_a[..i], b, of_b, as_of)
   } else if j >= 0 and not b[j].is_sold_by(as_of) {
-    same_totals(a, of_a, b[..j], of_b[..j], as_of)
+    same_prices(a, of_a, b[..j], of_b[..j], as_of)
   } else if i >= 0 and j >= 0 {
-    same_totals(a[..i], of_a[..i], b[..j], of_b[..j], as_of)
+    same_prices(a[..i], of_a[..i], b[..j], of_b[..j], as_of)
   }
 }
 
