@@ -31,9 +31,9 @@ pub fn Treatment.counted_price(self) -> Amount? {
 }
 
 fn Treatment.unadjusted_total(self) -> Amount? {
-  claim if self is :counted(working) { result == working.total } else { result is none }
+  claim if self is :counted(working) { result == working.payment.total } else { result is none }
 
-  if self is :counted(working) { working.total } else { none }
+  if self is :counted(working) { working.payment.total } else { none }
 }
 
 pub data Appraisal {
@@ -55,8 +55,10 @@ pub fn appraise(records: [Lot], footing: Footing, excluded: Exclusions) -> Appra
     }
 
   claim if result.unadjusted is some(range) {
-    result.treatments.any(each => each is :counted(working) and working.total == range.low)
-      and result.treatments.any(each => each is :counted(working) and working.total == range.high)
+    result.treatments.any(each => each is :counted(working) and working.payment.total == range.low)
+      and result.treatments.any(
+        each => each is :counted(working) and working.payment.total == range.high
+      )
   }
 
   // Any counted sale gives a range, and its ends are the prices of counted sales.
@@ -104,7 +106,7 @@ pub fn appraise(records: [Lot], footing: Footing, excluded: Exclusions) -> Appra
     if result.treatments[i] is :counted(working) and footing.valuation is some(valuation) {
       lot.outcome is :sold(sale)
         and sale.date <= valuation.date
-        and (if working.quote is some(quote) { quote.date <= valuation.date })
+        and (if working.payment.quote is some(quote) { quote.date <= valuation.date })
         and (if working.adjustment is some(adjustment) {
           adjustment.from.date <= valuation.date and adjustment.to.date <= valuation.date
         })

@@ -37,12 +37,17 @@ pub fn Footing.indexing(self) -> read Indexing? {
 
 // Each step from the recorded price to the one that counts, kept so that the report can show it.
 pub data Working {
-  recorded: Price,
-  premium: Premium?,        // none if the recorded price includes it
-  paid: Amount,             // in the sale's own currency
-  quote: Quote?,            // none if that's the appraiser's currency
-  total: Amount,            // what the buyer paid, in the appraiser's currency
+  payment: Payment,
   adjustment: Adjustment?,  // none if there's no index
+}
+
+// What the buyer paid.
+pub data Payment {
+  recorded: Price,
+  premium: Premium?,  // none if the recorded price includes it
+  paid: Amount,       // in the sale's own currency
+  quote: Quote?,      // none if that's the appraiser's currency
+  total: Amount,      // in the appraiser's currency
 }
 
 pub data Premium { amount: Amount, bands: List<Band> }
@@ -53,9 +58,9 @@ pub data Adjustment { from: Level, to: Level, price: Amount }
 // Returns the price that counts, if the sale does.
 pub fn Working.price(self) -> Amount {
   // Claims call this too, so a slip here would otherwise change them with it.
-  claim result == if @adjustment is some(adjustment) { adjustment.price } else { @total }
+  claim result == if @adjustment is some(adjustment) { adjustment.price } else { @payment.total }
 
-  @adjustment?.price else @total
+  @adjustment?.price else @payment.total
 }
 
 // Why a sale can't be restated without guessing.
@@ -80,7 +85,7 @@ pub fn restate(sale: Sale, footing: Footing) -> Pricing {
       and price.basis is :total
       and price.currency == footing.currency {
     match result {
-      :priced(working) => working.total == price.amount
+      :priced(working) => working.payment.total == price.amount
         and (footing.indexing() is not none or working.price() == price.amount)
       :unpriced(_) => footing.indexing() is not none
     }
@@ -90,16 +95,23 @@ pub fn restate(sale: Sale, footing: Footing) -> Pricing {
   :priced(working)
 }
 
-// Fails with the first Gap that it meets. The premium is added before converting, because a house's
-// tiers are in the sale's currency.
+// Fails with the first Gap that it meets, so the index's come after all the others.
 fn work_out(sale: Sale, footing: Footing) -> Working {
+  payment = find_payment(sale, footing)
+  adjustment = adjust(payment.total, sale.date, footing)
+  Working { payment, adjustment }
+}
+
+// The premium is added before converting, because a house's tiers are in the sale's currency.
+fn find_payment(sale: Sale, footing: Footing) -> Payment {
   recorded = sale.price else fail Gap.no_price
   premium = premium_to_add(sale, recorded, footing.premiums)
   paid = Money(recorded.amount).checked_add(premium?.amount else 0) else fail Gap.too_large
   quote = quote_to_use(recorded.currency, sale.date, footing)
   total = convert(paid, recorded.currency, quote)
-  adjustment = adjust(total, sale.date, footing)
-  Working { recorded, premium, paid, quote, total, adjustment }
+  payment = Payment { recorded, premium, paid, quote, total }
+  if payment.total == 0 { fail Gap.rounds_to_zero }
+  payment
 }
 
 fn premium_to_add(sale: Sale, price: Price, premiums: Premiums) -> Premium? {
@@ -123,9 +135,7 @@ fn quote_to_use(currency: Currency, date: Date, footing: Footing) -> Quote? {
 
 fn convert(paid: Amount, currency: Currency, quote: Quote?) -> Amount {
   rate = quote else return paid
-  total = rate.convert(paid, currency) else fail Gap.too_large
-  if total == 0 { fail Gap.rounds_to_zero }
-  total
+  rate.convert(paid, currency) else fail Gap.too_large
 }
 
 fn adjust(total: Amount, date: Date, footing: Footing) -> Adjustment? {
@@ -147,24 +157,24 @@ pub spec fn is_right(sale: Sale, footing: Footing, pricing: Pricing) -> Bool {
 }
 
 pub spec fn is_restated(sale: Sale, footing: Footing, working: Working) -> Bool {
-  is_as_paid(sale, footing, working) and is_adjusted_once(sale, footing, working)
+  is_as_paid(sale, footing, working.payment) and is_adjusted_once(sale, footing, working)
 }
 
 // True if the steps before the index are right.
-spec fn is_as_paid(sale: Sale, footing: Footing, working: Working) -> Bool {
-  sale.price == working.recorded
-    and has_premium_once(sale, footing.premiums, working)
-    and is_converted(sale, footing, working)
+spec fn is_as_paid(sale: Sale, footing: Footing, payment: Payment) -> Bool {
+  sale.price == payment.recorded
+    and has_premium_once(sale, footing.premiums, payment)
+    and is_converted(sale, footing, payment)
 }
 
 // The premium that's shown is the one that was added.
-spec fn has_premium_once(sale: Sale, premiums: Premiums, working: Working) -> Bool {
-  price = working.recorded
+spec fn has_premium_once(sale: Sale, premiums: Premiums, payment: Payment) -> Bool {
+  price = payment.recorded
   match price.basis {
-    :total => working.premium is none and working.paid == price.amount
-    :hammer => working.premium is some(premium)
+    :total => payment.premium is none and payment.paid == price.amount
+    :hammer => payment.premium is some(premium)
       and is_due(premium, sale, price, premiums)
-      and working.paid.units == price.amount.units + premium.amount.units
+      and payment.paid.units == price.amount.units + premium.amount.units
     :unknown => false
   }
 }
@@ -178,16 +188,16 @@ spec fn is_due(premium: Premium, sale: Sale, price: Price, premiums: Premiums) -
 }
 
 // The rate that's shown is the one that was used.
-spec fn is_converted(sale: Sale, footing: Footing, working: Working) -> Bool {
-  currency = working.recorded.currency
+spec fn is_converted(sale: Sale, footing: Footing, payment: Payment) -> Bool {
+  currency = payment.recorded.currency
   if currency == footing.currency {
-    return working.quote is none and working.total == working.paid
+    return payment.quote is none and payment.total == payment.paid
   }
 
-  working.quote is some(quote)
+  payment.quote is some(quote)
     and footing.rates.is_newest(quote, currency, footing.currency, sale.date)
     and time.days_between(quote.date, sale.date) <= footing.max_rate_age
-    and working.total.units == quote.converted_units(working.paid.units, currency)
+    and payment.total.units == quote.converted_units(payment.paid.units, currency)
 }
 
 // The levels that are shown are the ones that were used, and with no index nothing is adjusted.
@@ -198,7 +208,7 @@ spec fn is_adjusted_once(sale: Sale, footing: Footing, working: Working) -> Bool
     and indexing.index.gives(from, sale.date)
     and indexing.index.gives(to, valuation.date)
     and to == indexing.target
-    and price.units == levels.adjusted_units(working.total.units, from, to)
+    and price.units == levels.adjusted_units(working.payment.total.units, from, to)
 }
 
 pub spec fn has_gap(sale: Sale, footing: Footing, gap: Gap) -> Bool {
@@ -231,22 +241,22 @@ pub spec fn has_gap(sale: Sale, footing: Footing, gap: Gap) -> Bool {
       }
       :unknown => false
     }
-    :rounds_to_zero => any working: Working {
-      is_as_paid(sale, footing, working) and working.total == 0
+    :rounds_to_zero => any payment: Payment {
+      is_as_paid(sale, footing, payment) and payment.total == 0
     }
     :unindexed(lack) => footing.indexing() is some(indexing)
       and indexing.index.lacks(lack, sale.date)
-      and any working: Working { is_as_paid(sale, footing, working) and working.total > 0 }
+      and any payment: Payment { is_as_paid(sale, footing, payment) and payment.total > 0 }
     :adjusts_to_zero => adjusts_to(sale, footing, units => units == 0)
   }
 }
 
 // True if the sale has no gap before it's adjusted, and its adjusted price passes the test.
 spec fn adjusts_to(sale: Sale, footing: Footing, passes: fn(Int) -> Bool) -> Bool {
-  footing.indexing() is some(indexing) and any working: Working {
-    is_as_paid(sale, footing, working) and working.total > 0 and any level: Level {
+  footing.indexing() is some(indexing) and any payment: Payment {
+    is_as_paid(sale, footing, payment) and payment.total > 0 and any level: Level {
       indexing.index.gives(level, sale.date)
-        and passes(levels.adjusted_units(working.total.units, level, indexing.target))
+        and passes(levels.adjusted_units(payment.total.units, level, indexing.target))
     }
   }
 }

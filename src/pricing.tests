@@ -6,13 +6,12 @@ fn restated(date: Str, price: Str) -> Pricing {
 }
 
 test "a sale comes to the same total whether or not its record includes the premium" {
-  expect restated("2026-01-01", each("2000,GBP,hammer", "2450,GBP,total"))
-    is :priced(Working { paid: 2450, total: 4900, adjustment: none, .. })
+  expect restated("2026-01-01", each("2000,GBP,hammer", "2450,GBP,total")) is :priced(working)
+    and (working.payment.paid, working.price()) == (2450, 4900)
 }
 
 test "tiers apply in the sale's currency, before it's converted" {
-  expect restated("2026-01-01", "1000,GBP,hammer")
-    is :priced(Working { total: 2500, adjustment: none, .. })
+  expect restated("2026-01-01", "1000,GBP,hammer") is :priced(working) and working.price() == 2500
 }
 
 test "a rate is good for the allowed number of days after its date, and not before it" {
@@ -43,7 +42,7 @@ fn indexed(date: Str, price: Str) -> Pricing {
 
 test "the index applies after the premium and the conversion" {
   expect indexed("2026-01-01", each("2000,GBP,hammer", "2450,GBP,total")) is :priced(working)
-    and (working.paid, working.total, working.price()) == (2450, 4900, 7350)
+    and (working.payment.paid, working.payment.total, working.price()) == (2450, 4900, 7350)
 }
 
 test "the index's gaps are looked for after the others" {

@@ -104,26 +104,28 @@ fn steps_or_gap(priced: Pricing, footing: Footing) -> List<Text> {
 }
 
 fn steps(working: Working, footing: Footing) -> List<Text> {
-  currency = working.recorded.currency
-  recorded = cash(working.recorded.amount, currency)
-  paid = cash(working.paid, currency)
+  payment = working.payment
+  currency = payment.recorded.currency
+  recorded = cash(payment.recorded.amount, currency)
+  paid = cash(payment.paid, currency)
   var lines = List<Text>()
-  if working.premium is some(premium) {
+  if payment.premium is some(premium) {
     lines.push("{recorded} hammer + {money.show(premium.amount)} premium = {paid}")
     lines.push("The premium is {describe_bands(premium)}.")
   } else {
     lines.push("{recorded} already includes the premium.")
   }
 
-  if working.quote is some(quote) {
-    lines.push("{paid} = {cash(working.total, footing.currency)}, at {describe_quote(quote)}")
+  if payment.quote is some(quote) {
+    lines.push("{paid} = {cash(payment.total, footing.currency)}, at {describe_quote(quote)}")
   }
 
   if working.adjustment is some(Adjustment { from, to, price }) {
-    total = cash(working.total, footing.currency)
     ratio = "{show_rate(to.value)} / {show_rate(from.value)}"
-    adjusted = cash(price, footing.currency)
-    lines.push("{total} x {ratio} = {adjusted}, from the index level of {from.date}")
+    lines.push(
+      "{cash(payment.total, footing.currency)} x {ratio} = "
+        + "{cash(price, footing.currency)}, from the index level of {from.date}"
+    )
   }
 
   lines
