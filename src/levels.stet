@@ -1,10 +1,10 @@
 // The appraiser's price index: its dated levels, and how two of them adjust a price.
 import time { Date }
-import ./money { Amount, Money }
-import ./rates { Rate, Ratio }
+import ./contradictions { SeenFactors }
+import ./money { Amount, Factor, Money, Ratio }
 import ./sheet
 
-pub data Level { date: Date, value: Rate }
+pub data Level { date: Date, value: Factor }
 
 // Brings an amount from one level to another, to the nearest cent. Returns none if that's too large
 // to hold.
@@ -80,14 +80,10 @@ pub spec fn Index.lacks(self, lack: Lack, date: Date) -> Bool {
 }
 
 pub fn read(text: Str, max_age: Size) -> Index {
-  var levels = List<Level>(), seen = Map<Date, (Rate, Int)>()
+  var levels = List<Level>(), seen = SeenFactors<Date>("level")
   sheet.each_row(text, ["date", "level"], row => {
-    level = Level { date: row.date("date"), value: rates.read_rate(row, "level") }
-    (value, line) = seen.get_or_insert(level.date, (level.value, row.line))
-    if value != level.value {
-      fail row.mistake("line {line} has a different level for the same day")
-    }
-
+    level = Level { date: row.date("date"), value: row.factor("level") }
+    seen.add(level.date, level.value, row)
     levels.push(level)
   })
 

@@ -3,7 +3,7 @@ import ./sheet { Mistake }
 
 fn read_lines(lines: Str) -> Index { read("date,level\n{lines}", 366) }
 
-fn level(value: Rate) -> Level { Level { date: date("2020-01-01"), value } }
+fn level(value: Factor) -> Level { Level { date: date("2020-01-01"), value } }
 
 test "the newest level on or before the date is used, in whatever order they're listed" {
   index = read_lines("2020-03-01,130\n2020-01-01,62.5\n2020-06-01,999")

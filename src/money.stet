@@ -1,7 +1,12 @@
-// Amounts and currencies, and how they're written in the appraiser's files.
+// Amounts, factors and currencies, and how they're written in the appraiser's files.
 
 pub type Money = Decimal(2)
 pub type Amount = Money where it >= 0
+
+pub type Ratio = Decimal(12)
+
+// What an amount is multiplied or divided by: an exchange rate or an index level.
+pub type Factor = Ratio where it > 0
 
 // A code such as USD.
 pub type Currency = Text where is_currency_code(it)

@@ -1,13 +1,11 @@
 // The appraiser's dated exchange rates.
 import time { Date }
-import ./money { Amount, Currency, Money }
+import ./contradictions { SeenFactors }
+import ./money { Amount, Currency, Factor, Money, Ratio }
 import ./sheet { Row }
 
-pub type Ratio = Decimal(12)
-pub type Rate = Ratio where it > 0
-
 // On `date`, one unit of `base` bought `rate` units of `counter`.
-pub data Quote { date: Date, base: Currency, counter: Currency, rate: Rate }
+pub data Quote { date: Date, base: Currency, counter: Currency, rate: Factor }
 
 pub fn Quote.is_between(self, a: Currency, b: Currency) -> Bool {
   (@base == a and @counter == b) or (@base == b and @counter == a)
@@ -131,15 +129,10 @@ fn Rates.latest_from(self, base: Currency, counter: Currency, date: Date) -> Quo
 }
 
 pub fn read(text: Str) -> Rates {
-  var quotes = List<Quote>(), seen = Map<(Date, Currency, Currency), (Rate, Int)>()
+  var quotes = List<Quote>(), seen = SeenFactors<(Date, Currency, Currency)>("rate")
   sheet.each_row(text, ["date", "from", "to", "rate"], row => {
     quote = read_quote(row)
-    key = (quote.date, quote.base, quote.counter)
-    (rate, line) = seen.get_or_insert(key, (quote.rate, row.line))
-    if rate != quote.rate {
-      fail row.mistake("line {line} has a different rate for the same day")
-    }
-
+    seen.add((quote.date, quote.base, quote.counter), quote.rate, row)
     quotes.push(quote)
   })
 
@@ -149,16 +142,7 @@ pub fn read(text: Str) -> Rates {
 fn read_quote(row: Row) -> Quote {
   base = row.currency("from")
   counter = row.currency("to")
-  rate = read_rate(row, "rate")
+  rate = row.factor("rate")
   if base == counter and rate != 1 { fail row.mistake("from and to are the same currency") }
   Quote { date: row.date("date"), base, counter, rate }
-}
-
-pub fn read_rate(row: Row, column: Str) -> Rate {
-  expected = "a number such as 1.2745, above 0 and with at most 12 places"
-  number = money.parse_decimal<Ratio>(row.text(column)) catch e {
-    fail row.bad_number(column, e, expected)
-  }
-
-  Rate.of(number) else fail row.unexpected(column, expected)
 }

@@ -4,9 +4,9 @@ import ./appraisal { Appraisal, Treatment }
 import ./cautions
 import ./estimate { Estimate }
 import ./lots { Lot }
-import ./money { Amount, Currency }
+import ./money { Amount, Currency, Factor }
 import ./pricing { Adjustment, Footing, Gap, Premium, Pricing, Working }
-import ./rates { Quote, Rate }
+import ./rates { Quote }
 
 pub fn write(records: [Lot], outcome: Appraisal, footing: Footing) -> Text {
   var lines = summary(outcome, footing.currency) + valuation_lines(outcome, footing)
@@ -28,7 +28,7 @@ pub fn write(records: [Lot], outcome: Appraisal, footing: Footing) -> Text {
 
 fn cash(amount: Amount, currency: Currency) -> Text { "{currency} {money.show(amount)}" }
 
-fn show_rate(rate: Rate) -> Text { rate.text().without_trailing_zeros() }
+fn show_factor(factor: Factor) -> Text { factor.text().without_trailing_zeros() }
 
 fn summary(outcome: Appraisal, currency: Currency) -> List<Text> {
   prices = outcome.treatments.filter_map(each => each.counted_price())
@@ -52,7 +52,7 @@ fn summary(outcome: Appraisal, currency: Currency) -> List<Text> {
 fn valuation_lines(outcome: Appraisal, footing: Footing) -> List<Text> {
   date = footing.as_of() else return []
   target = footing.indexing()?.target else return ["As of:       {date}"]
-  as_of = "As of:       {date}, at index level {show_rate(target.value)} ({target.date})"
+  as_of = "As of:       {date}, at index level {show_factor(target.value)} ({target.date})"
   range = outcome.unadjusted else return [as_of]
   ends = "{cash(range.low, footing.currency)} to {money.show(range.high)}"
   [as_of, "Unadjusted:  {ends}, median {money.show(range.median)}"]
@@ -121,7 +121,7 @@ fn steps(working: Working, footing: Footing) -> List<Text> {
   }
 
   if working.adjustment is some(Adjustment { from, to, price }) {
-    ratio = "{show_rate(to.value)} / {show_rate(from.value)}"
+    ratio = "{show_factor(to.value)} / {show_factor(from.value)}"
     lines.push(
       "{cash(payment.total, footing.currency)} x {ratio} = "
         + "{cash(price, footing.currency)}, from the index level of {from.date}"
@@ -139,7 +139,7 @@ fn describe_bands(premium: Premium) -> Text {
 }
 
 fn describe_quote(quote: Quote) -> Text {
-  "{show_rate(quote.rate)} {quote.counter} per {quote.base} ({quote.date})"
+  "{show_factor(quote.rate)} {quote.counter} per {quote.base} ({quote.date})"
 }
 
 fn describe_gap(gap: Gap, footing: Footing) -> Text {

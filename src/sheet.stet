@@ -1,7 +1,7 @@
 // Reads the CSV files that an appraiser saves from a spreadsheet.
 import csv
 import time { Date }
-import ./money { Amount, BadNumber, Currency }
+import ./money { Amount, BadNumber, Currency, Factor, Ratio }
 import ./spelling
 
 pub data Mistake { line: Int, message: Text }
@@ -97,7 +97,7 @@ pub fn Row.unexpected(self, column: Str, expected: Str) -> Mistake {
   @mistake("{column} is {found}, but should be {expected}")
 }
 
-pub fn Row.bad_number(self, column: Str, problem: BadNumber, expected: Str) -> Mistake {
+fn Row.bad_number(self, column: Str, problem: BadNumber, expected: Str) -> Mistake {
   :too_large(limit) = problem else return @unexpected(column, expected)
   @mistake("{column} is \"{@text(column)}\", which is too large: the limit is {limit}")
 }
@@ -115,6 +115,15 @@ pub fn Row.amount(self, column: Str) -> Amount {
   money.parse_amount(@text(column)) catch e {
     fail @bad_number(column, e, "an amount such as 12500.50")
   }
+}
+
+pub fn Row.factor(self, column: Str) -> Factor {
+  expected = "a number such as 1.2745, above 0 and with at most 12 places"
+  number = money.parse_decimal<Ratio>(@text(column)) catch e {
+    fail @bad_number(column, e, expected)
+  }
+
+  Factor.of(number) else fail @unexpected(column, expected)
 }
 
 pub fn Row.currency(self, column: Str) -> Currency {
