@@ -3,7 +3,7 @@ import ./money { Factor }
 import ./sheet { Row }
 
 // What a column has held so far. A key is a day, with whatever else a value is for.
-pub type SeenFactors<K: Key + Copy> { column: Text, first: Map<K, Sighting> }
+pub type SeenFactors<K: Key + Copy + Owned> { column: Text, first: Map<K, Sighting> }
 
 data Sighting { value: Factor, line: Int }
 
@@ -11,8 +11,6 @@ pub fn SeenFactors.new(column: Str) -> SeenFactors<K> { SeenFactors { column, fi
 
 // Fails if an earlier row had another value for the key.
 pub fn SeenFactors.add(edit self, key: K, value: Factor, row: Row) {
-  from key
-
   first = @first.get_or_insert(key, Sighting { value, line: row.line })
   if first.value != value {
     fail row.mistake("line {first.line} has a different {@column} for the same day")
