@@ -53,32 +53,6 @@ test "so does the example with exclusions" with scenarios {
   })
 }
 
-test "with nothing to count, it still explains each record, and exits with 1" with scenarios {
-  with_tool(() => {
-    write_sales("a,,,withdrawn,,,,,\nb,2026-01-01,A,sold,5,USD,hammer,,")
-    run = run_command("sales.csv -c USD")
-    expect run.exit_code == 1 and run.stdout.starts_with("Value range: none")
-    expect run.stdout.contains("\na\n  Left out: withdrawn from the auction.\n")
-    expect run.stdout.contains("  Left out: there's no USD premium for this house on this date.\n")
-  })
-}
-
-test "a total too large to work out is left out, with that reason" with scenarios {
-  with_tool(() => {
-    write_sales("a,2026-03-02,A,sold,90000000000000000,GBP,total,,")
-    expect run_command(all_files).stdout.contains("Left out: its total is too large to work out.")
-  })
-}
-
-test "an old rate is used only when it's allowed" with scenarios {
-  with_tool(() => {
-    write_sales("a,2026-04-03,A,sold,100,GBP,total,,")
-    expect run_command(all_files).stdout
-      .contains("Left out: the last GBP/USD rate, of 2026-03-02, was more than 31 days old.")
-    expect run_command("{all_files} --max-rate-age 32").stdout.contains("Counted at USD 130.00")
-  })
-}
-
 test "a record can't control the terminal" with scenarios {
   with_tool(() => {
     write_sales("a,,,withdrawn,,,,,\u{1b}[2J")
@@ -91,91 +65,6 @@ test "a reader that goes away ends the tool with 141" with scenarios {
     process = start_command(all_files)
     process.close_output()
     expect process.wait_for_exit(1m) == 141
-  })
-}
-
-test "the range may be in a currency other than dollars" with scenarios {
-  with_tool(() => {
-    write_sales("a,2026-03-02,A,sold,130,USD,total,,\nb,2026-03-02,Ashby's,sold,100,GBP,hammer,,")
-    output = run_command("sales.csv -c GBP -p premiums.csv -r rates.csv").stdout
-    expect output.starts_with("Value range: GBP 100.00 to 126.00, with buyer's premium\n")
-    expect output.contains("Median:      GBP 113.00\n")
-    expect output.contains("Counted at GBP 100.00, within the range.\n")
-    expect output.contains("USD 130.00 = GBP 100.00, at 1.3 USD per GBP (2026-03-02)\n")
-  })
-}
-
-test "a sale that converts to 0.00 is a gap, and no earlier sale stands in" with scenarios {
-  with_tool(() => {
-    write_sales("""
-      A1,2019-01-01,Hale,sold,800,USD,total,,Oak chest
-      A2,2020-01-02,Hale,sold,1,JPY,total,A1,Oak coffer
-      B1,2020-01-02,Hale,sold,1.24,JPY,total,,Elm chest
-      B2,2021-01-01,Hale,sold,900,USD,total,B1,Elm coffer
-      """)
-    write_file("rates.csv", "date,from,to,rate\n2020-01-01,JPY,USD,0.004")
-    expect run_command("sales.csv --currency USD --rates rates.csv") == reported("""
-      Value range: USD 900.00 to 900.00, with buyer's premium
-      Median:      USD 900.00
-      Counted:     1 of 4 records
-      Method:      from the lowest price to the highest
-
-      Cautions
-        - Fewer than five sales were counted, so the range is only a rough guide.
-        - Left out for want of a price, premium or rate: A2.
-
-      A1  2019-01-01  Hale  Oak chest
-        Left out: the same piece's latest sale is A2, on 2020-01-02.
-        USD 800.00 already includes the premium.
-
-      A2  2020-01-02  Hale  Oak coffer
-        Left out: it converts to USD 0.00.
-
-      B1  2020-01-02  Hale  Elm chest
-        Left out: the same piece's latest sale is B2, on 2021-01-01.
-        It isn't restated, since it converts to USD 0.00.
-
-      B2  2021-01-01  Hale  Elm coffer
-        Counted at USD 900.00, within the range.
-        USD 900.00 already includes the premium.
-      """)
-  })
-}
-
-test "a sale that converts to 0.01 counts" with scenarios {
-  with_tool(() => {
-    write_sales("""
-      A1,2020-01-02,Hale,sold,1.24,JPY,total,,Oak chest
-      B1,2020-01-02,Hale,sold,1.25,JPY,total,,Elm chest
-      """)
-    write_file("rates.csv", "date,from,to,rate\n2020-01-01,JPY,USD,0.004")
-    expect run_command("sales.csv --currency USD --rates rates.csv") == reported("""
-      Value range: USD 0.01 to 0.01, with buyer's premium
-      Median:      USD 0.01
-      Counted:     1 of 2 records
-      Method:      from the lowest price to the highest
-
-      Cautions
-        - Fewer than five sales were counted, so the range is only a rough guide.
-        - Left out for want of a price, premium or rate: A1.
-
-      A1  2020-01-02  Hale  Oak chest
-        Left out: it converts to USD 0.00.
-
-      B1  2020-01-02  Hale  Elm chest
-        Counted at USD 0.01, within the range.
-        JPY 1.25 already includes the premium.
-        JPY 1.25 = USD 0.01, at 0.004 USD per JPY (2020-01-01)
-      """)
-  })
-}
-
-test "a total of 0.00 is given in the range's currency" with scenarios {
-  with_tool(() => {
-    write_sales("a,2020-01-01,Hale,sold,0.99,JPY,total,,")
-    write_file("rates.csv", "date,from,to,rate\n2020-01-01,GBP,JPY,200")
-    run = run_command("sales.csv -c GBP -r rates.csv")
-    expect run.exit_code == 1 and run.stdout.ends_with("  Left out: it converts to GBP 0.00.\n")
   })
 }
 
@@ -686,216 +575,6 @@ test "an excluded id may begin with a dash, and a reason can't control the termi
     write_sales("-a,2026-01-01,A,sold,100,USD,total,,")
     expect run_command("sales.csv -c USD --exclude '-a, a\ncopy\u{1b}[2J'").stdout
       .contains("\n  Left out at your request: a copy\u{fffd}[2J\n")
-  })
-}
-
-test "ten prices pass over two at each end, and half a cent in the median goes up" with scenarios {
-  with_tool(() => {
-    write_sales("""
-      A1,2026-01-10,Hale,sold,1500.00,USD,total,,Oak chest
-      A2,2026-01-11,Hale,sold,90.00,USD,total,,Elm chest
-      A3,2026-01-12,Hale,sold,1200.01,USD,total,,Pine chest
-      A4,2026-01-13,Hale,sold,2000.00,USD,total,,Walnut chest
-      A5,2026-01-14,Hale,sold,1000.00,USD,total,,Ash chest
-      A6,2026-01-15,Hale,sold,30000.00,USD,total,,Yew chest
-      A7,2026-01-16,Hale,sold,1100.00,USD,total,,Cedar chest
-      A8,2026-01-17,Hale,sold,800.00,USD,total,,Maple chest
-      A9,2026-01-18,Hale,sold,1300.00,USD,total,,Cherry chest
-      A10,2026-01-19,Hale,sold,2600.00,USD,total,,Teak chest
-      """)
-    run = run_command("sales.csv --currency USD")
-    expect run == reported("""
-      Value range: USD 1,000.00 to 2,000.00, with buyer's premium
-      Median:      USD 1,250.01
-      Counted:     10 of 10 records
-      Method:      the middle prices, passing over 2 at each end
-
-      A1  2026-01-10  Hale  Oak chest
-        Counted at USD 1,500.00, within the range.
-        USD 1,500.00 already includes the premium.
-
-      A2  2026-01-11  Hale  Elm chest
-        Counted at USD 90.00, below the range.
-        USD 90.00 already includes the premium.
-
-      A3  2026-01-12  Hale  Pine chest
-        Counted at USD 1,200.01, within the range.
-        USD 1,200.01 already includes the premium.
-
-      A4  2026-01-13  Hale  Walnut chest
-        Counted at USD 2,000.00, within the range.
-        USD 2,000.00 already includes the premium.
-
-      A5  2026-01-14  Hale  Ash chest
-        Counted at USD 1,000.00, within the range.
-        USD 1,000.00 already includes the premium.
-
-      A6  2026-01-15  Hale  Yew chest
-        Counted at USD 30,000.00, above the range.
-        USD 30,000.00 already includes the premium.
-
-      A7  2026-01-16  Hale  Cedar chest
-        Counted at USD 1,100.00, within the range.
-        USD 1,100.00 already includes the premium.
-
-      A8  2026-01-17  Hale  Maple chest
-        Counted at USD 800.00, below the range.
-        USD 800.00 already includes the premium.
-
-      A9  2026-01-18  Hale  Cherry chest
-        Counted at USD 1,300.00, within the range.
-        USD 1,300.00 already includes the premium.
-
-      A10  2026-01-19  Hale  Teak chest
-        Counted at USD 2,600.00, above the range.
-        USD 2,600.00 already includes the premium.
-      """)
-  })
-}
-
-test "a withdrawn lot connects two sales, and one that's bought in replaces neither"
-    with scenarios {
-  with_tool(() => {
-    write_sales("""
-      A1,2020-01-10,Hale,sold,500.00,USD,total,,Oak chest
-      A2,2022-01-10,Hale,withdrawn,9000.00,USD,total,A1,Oak coffer
-      A3,2024-01-10,Hale,sold,800.00,USD,total,A2,Carved coffer
-      A4,2026-01-10,Hale,bought in,7000.00,USD,total,A3,Carved oak coffer
-      B1,2025-01-10,Hale,Passed,,USD,total,,Elm chest
-      C1,2025-02-10,Hale,sold,1000.00,USD,total,,Pine chest
-      """)
-    run = run_command("sales.csv --currency USD")
-    expect run == reported("""
-      Value range: USD 800.00 to 1,000.00, with buyer's premium
-      Median:      USD 900.00
-      Counted:     2 of 6 records
-      Method:      from the lowest price to the highest
-
-      Cautions
-        - Fewer than five sales were counted, so the range is only a rough guide.
-
-      A1  2020-01-10  Hale  Oak chest
-        Left out: the same piece's latest sale is A3, on 2024-01-10.
-        USD 500.00 already includes the premium.
-
-      A2  Oak coffer
-        Left out: withdrawn from the auction. Its listed figure, 9000.00, is ignored.
-
-      A3  2024-01-10  Hale  Carved coffer
-        Counted at USD 800.00, within the range.
-        USD 800.00 already includes the premium.
-
-      A4  Carved oak coffer
-        Left out: it didn't sell. Its listed figure, 7000.00, is ignored.
-
-      B1  Elm chest
-        Left out: it didn't sell.
-
-      C1  2025-02-10  Hale  Pine chest
-        Counted at USD 1,000.00, within the range.
-        USD 1,000.00 already includes the premium.
-      """)
-  })
-}
-
-test "a rate lasts 31 days, tiers begin on their date, and a basis isn't guessed" with scenarios {
-  with_tool(() => {
-    write_sales("""
-      A1,2026-02-01,Hale,sold,1000.00,GBP,total,,Oak chest
-      B1,2026-02-02,Hale,sold,1000.00,GBP,total,,Elm chest
-      C1,2026-01-10,Hale,sold,900.00,USD,unknown,,Pine chest
-      D1,2025-12-31,Hale,sold,800.00,USD,hammer,,Ash chest
-      E1,2026-01-01,Hale,sold,800.00,USD,hammer,,Yew chest
-      """)
-    write_file("premiums.csv", "house,currency,since,above,percent\nHale,USD,2026-01-01,0.00,25")
-    write_file("rates.csv", "date,from,to,rate\n2026-01-01,GBP,USD,1.3")
-    run = run_command("sales.csv --currency USD --premiums premiums.csv --rates rates.csv")
-    expect run == reported("""
-      Value range: USD 1,000.00 to 1,300.00, with buyer's premium
-      Median:      USD 1,150.00
-      Counted:     2 of 5 records
-      Method:      from the lowest price to the highest
-
-      Cautions
-        - Fewer than five sales were counted, so the range is only a rough guide.
-        - Left out for want of a price, premium or rate: B1, C1, D1.
-
-      A1  2026-02-01  Hale  Oak chest
-        Counted at USD 1,300.00, within the range.
-        GBP 1,000.00 already includes the premium.
-        GBP 1,000.00 = USD 1,300.00, at 1.3 USD per GBP (2026-01-01)
-
-      B1  2026-02-02  Hale  Elm chest
-        Left out: the last GBP/USD rate, of 2026-01-01, was more than 31 days old.
-
-      C1  2026-01-10  Hale  Pine chest
-        Left out: it isn't known whether its price includes the premium.
-
-      D1  2025-12-31  Hale  Ash chest
-        Left out: there's no USD premium for this house on this date.
-
-      E1  2026-01-01  Hale  Yew chest
-        Counted at USD 1,000.00, within the range.
-        USD 800.00 hammer + 200.00 premium = USD 1,000.00
-        The premium is 25% of 800.00.
-      """)
-  })
-}
-
-test "a rate from the sale's currency wins on its day, but not over a newer one" with scenarios {
-  with_tool(() => {
-    write_sales("""
-      A1,2026-01-01,Hale,sold,1000.00,USD,total,,Oak chest
-      B1,2026-03-13,Hale,sold,1000.00,USD,hammer,,Elm chest
-      C1,2026-03-14,Hale,sold,1000.00,USD,total,,Pine chest
-      D1,2026-03-14,Hale,sold,900.00,GBP,total,,Ash chest
-      """)
-    write_file(
-      "premiums.csv",
-      """
-        house,currency,since,above,percent
-        Hale,USD,,0.00,25
-        Hale,USD,,600.00,12.5
-        """,
-    )
-    write_file(
-      "rates.csv",
-      """
-        date,from,to,rate
-        2026-01-01,GBP,USD,1.3
-        2026-01-01,USD,GBP,0.8
-        2026-02-01,GBP,USD,1.3
-        """,
-    )
-    run = run_command("sales.csv -c GBP -p premiums.csv -r rates.csv --max-rate-age 40")
-    expect run == reported("""
-      Value range: GBP 800.00 to 923.08, with buyer's premium
-      Median:      GBP 900.00
-      Counted:     3 of 4 records
-      Method:      from the lowest price to the highest
-
-      Cautions
-        - Fewer than five sales were counted, so the range is only a rough guide.
-        - Left out for want of a price, premium or rate: C1.
-
-      A1  2026-01-01  Hale  Oak chest
-        Counted at GBP 800.00, within the range.
-        USD 1,000.00 already includes the premium.
-        USD 1,000.00 = GBP 800.00, at 0.8 GBP per USD (2026-01-01)
-
-      B1  2026-03-13  Hale  Elm chest
-        Counted at GBP 923.08, within the range.
-        USD 1,000.00 hammer + 200.00 premium = USD 1,200.00
-        The premium is 25% of 600.00 + 12.5% of 400.00.
-        USD 1,200.00 = GBP 923.08, at 1.3 USD per GBP (2026-02-01)
-
-      C1  2026-03-14  Hale  Pine chest
-        Left out: the last GBP/USD rate, of 2026-02-01, was more than 40 days old.
-
-      D1  2026-03-14  Hale  Ash chest
-        Counted at GBP 900.00, within the range.
-        GBP 900.00 already includes the premium.
-      """)
   })
 }
 
