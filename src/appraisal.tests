@@ -34,7 +34,7 @@ test "an earlier sale doesn't stand in for a latest one that can't be priced" {
   expect appraisal.range is none
 }
 
-test "nor does it for one that's excluded" {
+test "an earlier sale doesn't stand in for a latest one that's excluded" {
   appraisal = appraised(
     [
       "a,{each("2024-01-01", "2025-01-01")},A,sold,100,USD,total,,",

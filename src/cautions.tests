@@ -162,7 +162,7 @@ test "a caution comes exactly when other ids would change the latest sale" (draw
   expect_ties_are_told(offers.map(offer => Offer { ..offer, is_sold: true }))
 }
 
-test "so it does for three records on one day, however they refer to each other" {
+test "three records on one day get a caution exactly when the ids decide between them" {
   var offers = List<Offer>()
   for at in 0..3 {
     var earlier = List<Position>()

@@ -38,7 +38,7 @@ test "the example gives its report" with scenarios {
   })
 }
 
-test "so does the example with a valuation date and an index" with scenarios {
+test "the example with a valuation date and an index gives its report" with scenarios {
   with_tool(() => {
     write_file("index.csv", example_index)
     expect run_command("{all_files} --as-of 2026-06-30 --index index.csv")
@@ -46,7 +46,7 @@ test "so does the example with a valuation date and an index" with scenarios {
   })
 }
 
-test "so does the example with exclusions" with scenarios {
+test "the example with exclusions gives its report" with scenarios {
   with_tool(() => {
     expect run_command("{all_files} --exclude 'D1, much restored' --exclude 'E1, royal provenance'")
       == CommandResult { stdout: example_exclusions_report.utf8_lossy() }

@@ -187,7 +187,9 @@ test "removing a withdrawn lot changes nothing, unless it breaks a chain" (gener
   expect_only_chains_matter(generated.first_items(12))
 }
 
-test "nor does removing one of three records on one day" { expect_only_chains_matter(each_trio()) }
+test "of three records on one day, a withdrawn one only matters if it carries a chain" {
+  expect_only_chains_matter(each_trio())
+}
 
 test "the order of the rows changes nothing" (generated: List<Entry>, seed: u64) {
   lines = lines_for(generated.first_items(12))
@@ -220,7 +222,7 @@ test "a report as of a date matches the model" (generated: List<Entry>, as_of: D
   expect_as_modeled(generated.first_items(12), Request { as_of })
 }
 
-test "so do three records, of which one is later, however they refer to each other" {
+test "three records with one after the valuation date match the model, whatever they refer to" {
   var entries = each_trio()
   entries[each(0..3)].day = 3
   expect_as_modeled(entries, Request { as_of: 2 })
@@ -310,7 +312,7 @@ test "a report with exclusions matches the model" (
   expect_as_modeled(entries, each_request(entries, picks, market))
 }
 
-test "so do the ranges from many pieces" (
+test "the ranges from many pieces, with some excluded, match the model" (
   sales: List<(Day, u16)>,
   picks: List<Target>,
   market: Market,
@@ -319,7 +321,7 @@ test "so do the ranges from many pieces" (
   expect_as_modeled(entries, each_request(entries, picks, market))
 }
 
-test "so do three records on one day, of which one is named, however they refer to each other" {
+test "three records on one day, with one excluded, match the model, whatever they refer to" {
   expect_as_modeled(each_trio(), Request { named: [each(0..3)] })
 }
 
