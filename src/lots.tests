@@ -1,8 +1,7 @@
 import ./pieces
+import ./samples
 
-fn read_lines(lines: Str) -> List<Lot> {
-  read("id,date,house,status,price,currency,basis,description,earlier\n{lines}")
-}
+fn read_lines(lines: Str) -> List<Lot> { read(samples.sales_file(lines)) }
 
 fn mistake_in(lines: Str) -> Text {
   _ = read_lines(lines) catch e { return "{e.line}: {e.message}" }
@@ -13,7 +12,7 @@ test "a sale is read" {
   date = Date.of(2026, 3, 5) else panic("that's a date")
   price = Price { amount: 1200, currency: "GBP", basis: :hammer }
   sale = Sale { date, house: "Ashby", price }
-  expect read_lines(`A1,2026-03-05,Ashby,Sold,"1,200",gbp,Hammer,Oak chest,B1; b2;`) == [
+  expect read_lines(`A1,2026-03-05,Ashby,Sold,"1,200",gbp,Hammer,B1; b2;,Oak chest`) == [
     Lot {
       id: Id("A1"),
       earlier: [Id("B1"), Id("b2")],
@@ -47,12 +46,12 @@ test "a mistake names its line and cell" {
 }
 
 test "a placeholder isn't taken for a reference" {
-  expect mistake_in("A1,,,unsold,,,,,N/A") == `2: earlier is "N/A", but should be ids, or blank`
+  expect mistake_in("A1,,,unsold,,,,N/A,") == `2: earlier is "N/A", but should be ids, or blank`
   expect mistake_in("A;1,,,unsold,,,,,").starts_with(`2: id is "A;1"`)
 }
 
 test "references separated by commas aren't taken for one id" {
-  expect mistake_in(`A3,,,unsold,,,,,"A1, A2"`)
+  expect mistake_in(`A3,,,unsold,,,,"A1, A2",`)
     == `2: earlier is "A1, A2", but should be ids separated by semicolons`
   expect mistake_in(`"A,1",,,unsold,,,,,`).starts_with(`2: id is "A,1"`)
 }
@@ -62,12 +61,12 @@ test "a mistake in a cell is reported ahead of a broken row below it" {
 }
 
 test "a cell or a reference that looks blank is blank" {
-  expect read_lines("A1,,,unsold,,,,,\u{200b}{each("", "; \u{feff}")}")[0].earlier == []
+  expect read_lines("A1,,,unsold,,,,\u{200b}{each("", "; \u{feff}")},")[0].earlier == []
   expect mistake_in("\u{200b},,,unsold,,,,,") == "2: id is blank, but should be filled in"
 }
 
 test "a 0 for no earlier sale doesn't make one piece of unrelated sales" {
-  expect mistake_in("A1,2026-03-05,A,sold,5,GBP,total,,0\nA2,2026-03-06,A,sold,9,GBP,total,,0")
+  expect mistake_in("A1,2026-03-05,A,sold,5,GBP,total,0,\nA2,2026-03-06,A,sold,9,GBP,total,0,")
     .starts_with(`3: earlier has "0"`)
 }
 
@@ -78,14 +77,14 @@ test "no remark in earlier makes one piece of two records" (first: u8, others: L
   parts = if each(false, true) { words } else { signs }
   picks = [first] + others.first_items(3)
   remark = picks.map(pick => parts[Int(pick) % parts.size]).join(each("", " "))
-  mistake = mistake_in("A1,,,unsold,,,,,{remark}\nA2,,,unsold,,,,,{remark}")
+  mistake = mistake_in("A1,,,unsold,,,,{remark},\nA2,,,unsold,,,,{remark},")
   expect mistake.contains(": earlier ") and mistake.contains("\"{remark}\"")
 }
 
 test "a real id joins the records that name it" (number: u16) {
   id = each("{Int(number) + 1}", "A{number}", "Ashby lot {number}")
-  expect pieces.identify(read_lines("x,,,unsold,,,,,{id}\ny,,,unsold,,,,,{id}")) == [0, 0]
-  expect pieces.identify(read_lines("x,,,unsold,,,,,z\ny,,,unsold,,,,,z\nz,,,unsold,,,,,"))
+  expect pieces.identify(read_lines("x,,,unsold,,,,{id},\ny,,,unsold,,,,{id},")) == [0, 0]
+  expect pieces.identify(read_lines("x,,,unsold,,,,z,\ny,,,unsold,,,,z,\nz,,,unsold,,,,,"))
     == [0, 0, 0]
 }
 
@@ -95,7 +94,7 @@ test "ditto marks don't hide a record" {
 }
 
 test "a missing id needs no number if only one record names it" {
-  expect mistake_in("A1,,,unsold,,,,,{each("Hartley", "Hartley;hartley")}") == "no mistake"
+  expect mistake_in("A1,,,unsold,,,,{each("Hartley", "Hartley;hartley")},") == "no mistake"
 }
 
 // A word in an entry, and the record whose id it is. The entry itself is in the record `own`.
@@ -134,7 +133,7 @@ test "an entry is refused exactly when it runs several records' ids together" (
     "A1,2026-03-05,A,sold,5,GBP,total,,", "B-2,,,withdrawn,,,,,", "oak,,,unsold,,,,,",
   ]
   at = Int(row) % 4
-  lines.insert(at, "own,,,unsold,,,,,{each("", "A1;", "x9; ")}{entry}")
+  lines.insert(at, "own,,,unsold,,,,{each("", "A1;", "x9; ")}{entry},")
   if named.size < 2 {
     expect mistake_in(lines.join("\n")) == "no mistake"
     return
@@ -150,8 +149,8 @@ test "an entry is refused exactly when it runs several records' ids together" (
 }
 
 test "of ids that run together and a shared remark, the one on the earlier line is reported" {
-  records = "oak,,,unsold,,,,,tbc\nelm,,,unsold,,,,,"
-  expect mistake_in("{records}oak elm\nx,,,unsold,,,,,tbc;oak elm")
+  records = "oak,,,unsold,,,,tbc,\nelm,,,unsold,,,,"
+  expect mistake_in("{records}oak elm,\nx,,,unsold,,,,tbc;oak elm,")
     == `3: earlier has "oak elm", but ids are separated by semicolons`
-  expect mistake_in("{records}tbc\nx,,,unsold,,,,,oak elm").starts_with(`3: earlier has "tbc"`)
+  expect mistake_in("{records}tbc,\nx,,,unsold,,,,oak elm,").starts_with(`3: earlier has "tbc"`)
 }

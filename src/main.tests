@@ -1,6 +1,7 @@
 // These tests run the real main on a simulated machine, on README.md's examples and on how its
 // output is written. Those in end_to_end/ use the same helpers, and have a file for each subject.
 import server/scenarios { CommandResult, run_command, start_command, write_file }
+import ./samples
 
 const example_sales: [u8] = embed "../example/sales.csv"
 const example_premiums: [u8] = embed "../example/premiums.csv"
@@ -22,9 +23,7 @@ pub fn with_tool(scene: fn()) {
   })
 }
 
-pub fn write_sales(lines: Str) {
-  write_file("sales.csv", "id,date,house,status,price,currency,basis,earlier,description\n{lines}")
-}
+pub fn write_sales(lines: Str) { write_file("sales.csv", samples.sales_file(lines)) }
 
 pub fn reported(lines: Str) -> CommandResult { CommandResult { stdout: "{lines}\n" } }
 

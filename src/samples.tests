@@ -16,10 +16,11 @@ pub fn footing() -> Footing {
   }
 }
 
-pub fn records(lines: [Str]) -> List<Lot> {
-  header = "id,date,house,status,price,currency,basis,earlier,description"
-  lots.read("{header}\n{lines.join("\n")}")
-}
+const sales_header = "id,date,house,status,price,currency,basis,earlier,description"
+
+pub fn sales_file(lines: Str) -> Text { "{sales_header}\n{lines}" }
+
+pub fn records(lines: [Str]) -> List<Lot> { lots.read(sales_file(lines.join("\n"))) }
 
 pub fn date(text: Str) -> Date { Date.parse(text) else panic("that's a date") }
 

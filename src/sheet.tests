@@ -3,6 +3,7 @@ import ./levels
 import ./lots
 import ./premiums
 import ./rates
+import ./samples
 
 fn rows(text: Str, columns: [Str]) -> List<Row> {
   var found = List<Row>()
@@ -209,8 +210,7 @@ table Number | limit: Str             | file: Str {
   price      | "92233720368547758.07" | one_sale
 }
 
-const one_sale =
-  "id;date;house;status;price;currency;basis;earlier;description\na;2026-01-01;A;sold;#;USD;total;;"
+const one_sale = samples.sales_file("a,2026-01-01,A,sold,#,USD,total,,").replace(",", ";")
 
 fn Number.verdict(self, cell: Str) -> Text {
   text = @file.replace("#", cell)
