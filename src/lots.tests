@@ -1,12 +1,7 @@
 import ./pieces
-import ./samples
+import ./samples { mistake_in }
 
 fn read_lines(lines: Str) -> List<Lot> { read(samples.sales_file(lines)) }
-
-fn mistake_in(lines: Str) -> Text {
-  _ = read_lines(lines) catch e { return "{e.line}: {e.message}" }
-  "no mistake"
-}
 
 test "a sale is read" {
   date = Date.of(2026, 3, 5) else panic("that's a date")
@@ -33,41 +28,50 @@ test "a lot that didn't sell may list anything" {
 }
 
 test "a mistake names its line and cell" {
-  expect mistake_in("A1,,,withdrawn,,,,,\na1,,,unsold,,,,,") == "3: the id a1 is also on line 2"
-  expect mistake_in(",,,withdrawn,,,,,") == "2: id is blank, but should be filled in"
-  expect mistake_in("A1,2026-03-05,Ashby,,5,GBP,total,,")
+  expect mistake_in("A1,,,withdrawn,,,,,\na1,,,unsold,,,,,", read_lines)
+    == "3: the id a1 is also on line 2"
+  expect mistake_in(",,,withdrawn,,,,,", read_lines) == "2: id is blank, but should be filled in"
+  expect mistake_in("A1,2026-03-05,Ashby,,5,GBP,total,,", read_lines)
     == "2: status is blank, but should be sold, withdrawn or unsold"
-  expect mistake_in("A1,2026-02-30,Ashby,sold,5,GBP,total,,")
+  expect mistake_in("A1,2026-02-30,Ashby,sold,5,GBP,total,,", read_lines)
     == `2: date is "2026-02-30", but should be a date such as 2026-03-31`
-  expect mistake_in("A1,2026-03-05,Ashby,sold,0,GBP,total,,").starts_with(`2: price is "0"`)
-  expect mistake_in("A1,2026-03-05,Ashby,sold,5k,GBP,total,,").starts_with(`2: price is "5k"`)
-  expect mistake_in("A1,2026-03-05,Ashby,sold,5,£,total,,").starts_with(`2: currency is "£"`)
-  expect mistake_in("A1,2026-03-05,Ashby,sold,5,GBP,,,").starts_with("2: basis is blank")
+  expect mistake_in("A1,2026-03-05,Ashby,sold,0,GBP,total,,", read_lines)
+    .starts_with(`2: price is "0"`)
+  expect mistake_in("A1,2026-03-05,Ashby,sold,5k,GBP,total,,", read_lines)
+    .starts_with(`2: price is "5k"`)
+  expect mistake_in("A1,2026-03-05,Ashby,sold,5,£,total,,", read_lines)
+    .starts_with(`2: currency is "£"`)
+  expect mistake_in("A1,2026-03-05,Ashby,sold,5,GBP,,,", read_lines)
+    .starts_with("2: basis is blank")
 }
 
 test "a placeholder isn't taken for a reference" {
-  expect mistake_in("A1,,,unsold,,,,N/A,") == `2: earlier is "N/A", but should be ids, or blank`
-  expect mistake_in("A;1,,,unsold,,,,,").starts_with(`2: id is "A;1"`)
+  expect mistake_in("A1,,,unsold,,,,N/A,", read_lines)
+    == `2: earlier is "N/A", but should be ids, or blank`
+  expect mistake_in("A;1,,,unsold,,,,,", read_lines).starts_with(`2: id is "A;1"`)
 }
 
 test "references separated by commas aren't taken for one id" {
-  expect mistake_in(`A3,,,unsold,,,,"A1, A2",`)
+  expect mistake_in(`A3,,,unsold,,,,"A1, A2",`, read_lines)
     == `2: earlier is "A1, A2", but should be ids separated by semicolons`
-  expect mistake_in(`"A,1",,,unsold,,,,,`).starts_with(`2: id is "A,1"`)
+  expect mistake_in(`"A,1",,,unsold,,,,,`, read_lines).starts_with(`2: id is "A,1"`)
 }
 
 test "a mistake in a cell is reported ahead of a broken row below it" {
-  expect mistake_in("A1,,,lost,,,,,\nA2,too,short").starts_with(`2: status is "lost"`)
+  expect mistake_in("A1,,,lost,,,,,\nA2,too,short", read_lines).starts_with(`2: status is "lost"`)
 }
 
 test "a cell or a reference that looks blank is blank" {
   expect read_lines("A1,,,unsold,,,,\u{200b}{each("", "; \u{feff}")},")[0].earlier == []
-  expect mistake_in("\u{200b},,,unsold,,,,,") == "2: id is blank, but should be filled in"
+  expect mistake_in("\u{200b},,,unsold,,,,,", read_lines)
+    == "2: id is blank, but should be filled in"
 }
 
 test "a 0 for no earlier sale doesn't make one piece of unrelated sales" {
-  expect mistake_in("A1,2026-03-05,A,sold,5,GBP,total,0,\nA2,2026-03-06,A,sold,9,GBP,total,0,")
-    .starts_with(`3: earlier has "0"`)
+  expect mistake_in(
+    "A1,2026-03-05,A,sold,5,GBP,total,0,\nA2,2026-03-06,A,sold,9,GBP,total,0,",
+    read_lines,
+  ).starts_with(`3: earlier has "0"`)
 }
 
 const words: [Str] = ["#N/A", "null", "FALSE", "tbc", "not", "known", "keine", "无", ".", "(", "x"]
@@ -77,7 +81,7 @@ test "no remark in earlier makes one piece of two records" (first: u8, others: L
   parts = if each(false, true) { words } else { signs }
   picks = [first] + others.first_items(3)
   remark = picks.map(pick => parts[Int(pick) % parts.size]).join(each("", " "))
-  mistake = mistake_in("A1,,,unsold,,,,{remark},\nA2,,,unsold,,,,{remark},")
+  mistake = mistake_in("A1,,,unsold,,,,{remark},\nA2,,,unsold,,,,{remark},", read_lines)
   expect mistake.contains(": earlier ") and mistake.contains("\"{remark}\"")
 }
 
@@ -89,12 +93,15 @@ test "a real id joins the records that name it" (number: u16) {
 }
 
 test "ditto marks don't hide a record" {
-  expect mistake_in("A1,2026-03-05,\",sold,5,GBP,total,,\nA2,2026-03-06,\",sold,900,GBP,total,,")
-    .starts_with("2: a quote")
+  expect mistake_in(
+    "A1,2026-03-05,\",sold,5,GBP,total,,\nA2,2026-03-06,\",sold,900,GBP,total,,",
+    read_lines,
+  ).starts_with("2: a quote")
 }
 
 test "a missing id needs no number if only one record names it" {
-  expect mistake_in("A1,,,unsold,,,,{each("Hartley", "Hartley;hartley")},") == "no mistake"
+  expect mistake_in("A1,,,unsold,,,,{each("Hartley", "Hartley;hartley")},", read_lines)
+    == "no mistake"
 }
 
 // A word in an entry, and the record whose id it is. The entry itself is in the record `own`.
@@ -135,22 +142,23 @@ test "an entry is refused exactly when it runs several records' ids together" (
   at = Int(row) % 4
   lines.insert(at, "own,,,unsold,,,,{each("", "A1;", "x9; ")}{entry},")
   if named.size < 2 {
-    expect mistake_in(lines.join("\n")) == "no mistake"
+    expect mistake_in(lines.join("\n"), read_lines) == "no mistake"
     return
   }
 
   shown = entry.replace("\u{a0}", "")
-  expect mistake_in(lines.join("\n"))
+  expect mistake_in(lines.join("\n"), read_lines)
     == "{at + 2}: earlier has \"{shown}\", but ids are separated by semicolons"
 
   // It's no mistake if a record really has that id.
   lines.push("{entry},,,unsold,,,,,")
-  expect mistake_in(lines.join("\n")) == "no mistake"
+  expect mistake_in(lines.join("\n"), read_lines) == "no mistake"
 }
 
 test "of ids that run together and a shared remark, the one on the earlier line is reported" {
   records = "oak,,,unsold,,,,tbc,\nelm,,,unsold,,,,"
-  expect mistake_in("{records}oak elm,\nx,,,unsold,,,,tbc;oak elm,")
+  expect mistake_in("{records}oak elm,\nx,,,unsold,,,,tbc;oak elm,", read_lines)
     == `3: earlier has "oak elm", but ids are separated by semicolons`
-  expect mistake_in("{records}tbc,\nx,,,unsold,,,,oak elm,").starts_with(`3: earlier has "tbc"`)
+  expect mistake_in("{records}tbc,\nx,,,unsold,,,,oak elm,", read_lines)
+    .starts_with(`3: earlier has "tbc"`)
 }

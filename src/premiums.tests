@@ -1,11 +1,7 @@
+import ./samples { mistake_in }
 import ./sheet { Mistake }
 
 fn read_lines(lines: Str) -> Premiums { read("house,currency,since,above,percent\n{lines}") }
-
-fn mistake_in(lines: Str) -> Text {
-  _ = read_lines(lines) catch e { return "{e.line}: {e.message}" }
-  "no mistake"
-}
 
 fn Premiums.on_1000(self, house: Str, currency: Currency, date: Str) -> Amount? {
   day = Date.parse(date) else panic("that's a date")
@@ -130,10 +126,10 @@ test "tiers may come in any order, except an undated upper tier after a dated on
     })
 
     if is_upper and heading.since == 0 and nearest is some((above, _)) and above.since != 0 {
-      expect mistake_in(lines.join("")).starts_with("{at + 2}: since is blank")
+      expect mistake_in(lines.join(""), read_lines).starts_with("{at + 2}: since is blank")
       return
     }
   }
 
-  expect mistake_in(lines.join("")) == "no mistake"
+  expect mistake_in(lines.join(""), read_lines) == "no mistake"
 }

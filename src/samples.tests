@@ -1,9 +1,10 @@
-// Inputs that several modules' tests share.
+// Inputs and helpers that several modules' tests share.
 import time { Date }
 import ./lots { Lot }
 import ./premiums
 import ./pricing { Footing }
 import ./rates
+import ./sheet { Mistake }
 import ./valuation { Valuation }
 
 // Dollars, with one house that charges 25% up to 1,000 and 20% above, and one rate for pounds.
@@ -26,4 +27,10 @@ pub fn date(text: Str) -> Date { Date.parse(text) else panic("that's a date") }
 
 pub fn footing_as_of(day: Str) -> Footing {
   Footing { ..footing(), valuation: Valuation(date(day)) }
+}
+
+// Returns the line and the message with which `read` refuses the text.
+pub fn mistake_in<T: Owned>(text: Str, read: fn(Str) -> T fails Mistake) -> Text {
+  _ = read(text) catch e { return "{e.line}: {e.message}" }
+  "no mistake"
 }

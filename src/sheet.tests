@@ -3,13 +3,15 @@ import ./levels
 import ./lots
 import ./premiums
 import ./rates
-import ./samples
+import ./samples { mistake_in }
 
 fn rows(text: Str, columns: [Str]) -> List<Row> {
   var found = List<Row>()
   each_row(text, columns, row => found.push(row))
   found
 }
+
+fn read_a_and_b(text: Str) -> List<Row> { rows(text, ["a", "b"]) }
 
 test "columns are found by name, whatever the separator, and others are ignored" {
   separator = each(",", ";", "\t")
@@ -70,11 +72,6 @@ test "stray quotes on two rows are a mistake, wherever they are" {
   expect rows(text, header.map(name => name[..])) fails Mistake { .. }
 }
 
-fn mistake_in(text: Str, columns: [Str]) -> Text {
-  _ = rows(text, columns) catch e { return "{e.line}: {e.message}" }
-  "no mistake"
-}
-
 test "quotes that would be refused for hiding a row are refused in the header too" {
   cells = realistic_rows[each(0..4)].split(',').map(cell => Text(cell))
   separator = each(",", ";", "\t", "|")
@@ -93,19 +90,20 @@ test "quotes that would be refused for hiding a row are refused in the header to
   // The quote may be in a column that's wanted, or in one that's ignored.
   wanted = header[..each(2, header.size)].map(name => name[..])
   problem = "a quote isn't closed until a later row"
-  expect mistake_in("{header.join(separator)}\n{text}", wanted) == "2: {problem}"
-  expect mistake_in(text, wanted) == "1: {problem}"
+  expect mistake_in("{header.join(separator)}\n{text}", file => rows(file, wanted))
+    == "2: {problem}"
+  expect mistake_in(text, file => rows(file, wanted)) == "1: {problem}"
 }
 
 test "a heading may have a line break and separators exactly when a cell may" (gaps: List<Bool>) {
   words = gaps.first_items(6).map(is_spaced => if is_spaced { ", page" } else { ",page" })
   quoted = "\"Source\nname{words.join("")}\""
-  as_cell = mistake_in("a,b,c\n1,2,{quoted}\n", ["a", "b"])
-  expect mistake_in("a,b,{quoted}\n1,2,3\n", ["a", "b"]) == as_cell.replace("2:", "1:")
+  as_cell = mistake_in("a,b,c\n1,2,{quoted}\n", read_a_and_b)
+  expect mistake_in("a,b,{quoted}\n1,2,3\n", read_a_and_b) == as_cell.replace("2:", "1:")
 }
 
 test "a title of two lines isn't taken for a hidden row" {
-  expect mistake_in("\"Bureaus\n2026\"\na,b\n1,2\n", ["a", "b"])
+  expect mistake_in("\"Bureaus\n2026\"\na,b\n1,2\n", read_a_and_b)
     == `1: the header has no column named "a"`
 }
 
@@ -175,7 +173,7 @@ test "a column that's called missing really is, whatever the free text holds" (
   var header: List<Text> = ["a", "b", "c", free_text(heading.filter(scrap => scrap != :line))]
   missing = replace(edit header[each(0..3)], "other")
   lines = [header] + drawn.map(scraps => List<Text>.filled(4, free_text(scraps)))
-  expect mistake_in(saved(lines, each(",", ";", "\t", "|")), ["a", "b", "c"])
+  expect mistake_in(saved(lines, each(",", ";", "\t", "|")), file => rows(file, ["a", "b", "c"]))
     == "1: the header has no column named \"{missing}\""
 }
 
@@ -189,16 +187,16 @@ test "if several separators give every column, the first of comma, semicolon, ta
 
 test "a misplaced quote in the header isn't taken for a missing column" {
   header = each(`a;b;Source, title,"page"`, `"a";"b";"Source`, `a;b;36"`)
-  expect mistake_in("{header}\n1;2;ONS, CPI\n", ["a", "b"]).contains("quote")
+  expect mistake_in("{header}\n1;2;ONS, CPI\n", read_a_and_b).contains("quote")
 }
 
 test "a quote that's in order isn't blamed when every column is missing" {
-  expect mistake_in("x;y;\"Source\n(name, page)\"\n1;2;Bank, 4\n", ["a", "b"])
+  expect mistake_in("x;y;\"Source\n(name, page)\"\n1;2;Bank, 4\n", read_a_and_b)
     == `1: the header has no column named "a"`
 }
 
 test "a heading that mentions a missing column doesn't get another called missing" {
-  expect mistake_in("a;value;Source, b, note\n1;2;ONS\n", ["a", "b"])
+  expect mistake_in("a;value;Source, b, note\n1;2;ONS\n", read_a_and_b)
     == `1: the header has no column named "b"`
 }
 
