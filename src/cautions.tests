@@ -1,32 +1,30 @@
 import ./exclusions { Exclusions }
-import ./levels
 import ./samples
-import ./valuation { Valuation }
 
-fn cautions_for(lines: [Str]) -> List<Text> {
+fn cautions_for(lines: [Str], footing: Footing, requests: [Text] = []) -> List<Text> {
   records = samples.records(lines)
-  list(records, appraisal.appraise(records, samples.footing(), Exclusions {}), samples.footing())
+  list(records, appraisal.appraise(records, footing, exclusions.read(requests, records)), footing)
 }
 
 // Five sales that give no cause for caution, and then these lines.
 fn after_five_sales(lines: Str) -> List<Text> {
-  cautions_for([
+  all_lines: [Str] = [
     "a,2026-01-01,A,sold,100,USD,total,,Sèvres vase",
     "b,2026-01-01,A,sold,100,USD,total,,Meissen vase",
     "c,2026-01-01,A,sold,100,USD,total,,",
     "d,2026-01-01,A,sold,100,USD,total,,",
     "e,2026-01-01,A,sold,100,USD,total,,",
     lines,
-  ])
+  ]
+  cautions_for(all_lines, samples.footing())
 }
 
 expect after_five_sales("") == []
 
 test "few and scattered prices are pointed out" {
-  [few, scattered] = cautions_for([
-    "a,2026-01-01,A,sold,100,USD,total,,",
-    "b,2026-01-01,A,sold,201,USD,total,,",
-  ]) else panic("there should be two cautions")
+  lines: [Str] = ["a,2026-01-01,A,sold,100,USD,total,,", "b,2026-01-01,A,sold,201,USD,total,,"]
+  [few, scattered] =
+    cautions_for(lines, samples.footing()) else panic("there should be two cautions")
   expect few.starts_with("Fewer than five") and scattered.starts_with("The prices are scattered")
 }
 
@@ -108,7 +106,7 @@ fn Offer.date(self) -> Str {
   if @is_on_second_day { "2026-01-02" } else { "2026-01-01" }
 }
 
-fn offer_records(offers: [Offer], ids: [Text]) -> List<Lot> {
+fn offer_lines(offers: [Offer], ids: [Text]) -> Text {
   lines = List.filled_by(offers.size, at => {
     offer = offers[at]
     status = if offer.is_sold { "sold" } else { "withdrawn" }
@@ -117,10 +115,11 @@ fn offer_records(offers: [Offer], ids: [Text]) -> List<Lot> {
     "{ids[at]},{offer.date()},A,{status},{price},USD,total,{earlier},"
   })
 
-  samples.records(lines.map(line => line[..]))
+  lines.join("\n")
 }
 
-fn latest_sale_of(records: [Lot], at: Size) -> Size? {
+fn latest_sale_of(lines: Str, at: Size) -> Size? {
+  records = samples.records([lines])
   match appraisal.appraise(records, samples.footing(), Exclusions {}).treatments[at] {
     :counted(_) | :unpriced(_) => at
     :resold(latest, _) => latest
@@ -131,13 +130,13 @@ fn latest_sale_of(records: [Lot], at: Size) -> Size? {
 
 // This doesn't restate the rule for ties. It finds the sales that another id would make the latest.
 fn expect_ties_are_told(offers: [Offer]) {
-  records = offer_records(offers, offer_ids)
+  lines = offer_lines(offers, offer_ids)
   var rivals_by_latest = Map<Size, List<Text>>()
   for at in 0..offers.size {
-    latest = latest_sale_of(records, at) else continue
+    latest = latest_sale_of(lines, at) else continue
     var ids = copy offer_ids
     ids[at] = "z9"
-    if latest_sale_of(offer_records(offers, ids), at) == at {
+    if latest_sale_of(offer_lines(offers, ids), at) == at {
       rivals_by_latest.get_or_insert(latest, []).push(offer_ids[at])
     }
   }
@@ -149,8 +148,7 @@ fn expect_ties_are_told(offers: [Offer]) {
       + "{offer_ids[latest]} is taken as the latest, by its id."
   })
 
-  found =
-    list(records, appraisal.appraise(records, samples.footing(), Exclusions {}), samples.footing())
+  found = cautions_for([lines], samples.footing())
   expect found.filter(caution => caution.starts_with("Same day")) == expected
   expect found.last_items(expected.size) == expected
 }
@@ -200,10 +198,7 @@ test "ids of several words aren't looked for in an entry" {
 
 // The cautions as of the end of January 2026, apart from the one about too few sales.
 fn as_of_january(lines: [Str], requests: [Text] = []) -> List<Text> {
-  records = samples.records(lines)
-  footing = samples.footing_as_of("2026-01-31")
-  outcome = appraisal.appraise(records, footing, exclusions.read(requests, records))
-  found = list(records, outcome, footing)
+  found = cautions_for(lines, samples.footing_as_of("2026-01-31"), requests)
   found.filter(caution => not caution.starts_with("Fewer than five"))
 }
 
@@ -278,14 +273,9 @@ test "the cautions about resales, references and ties take no notice of an exclu
 // Whether a sale for 100 in 2006, when the index stood at a third of its level in 2026, and a sale
 // at this price in 2026 are called scattered.
 fn is_scattered_with_index(new_price: Str) -> Bool {
-  records = samples.records([
-    "a,2006-01-01,A,sold,100,USD,total,,",
-    "b,2026-01-01,A,sold,{new_price},USD,total,,",
-  ])
-  index = levels.read("date,level\n2006-01-01,50\n2026-01-01,150", 366)
-  valuation = Valuation.indexed(samples.date("2026-01-31"), index)
-  footing = Footing { ..samples.footing(), valuation }
-  list(records, appraisal.appraise(records, footing, Exclusions {}), footing)
+  footing = samples.indexed_footing("2026-01-31", "2006-01-01,50\n2026-01-01,150")
+  new_sale = "b,2026-01-01,A,sold,{new_price},USD,total,,"
+  cautions_for(["a,2006-01-01,A,sold,100,USD,total,,", new_sale], footing)
     .any(caution => caution.starts_with("The prices are scattered"))
 }
 
@@ -296,7 +286,8 @@ test "the adjusted prices decide whether a range is scattered, and not what buye
 
 fn are_described_alike(first: Str, second: Str) -> Bool {
   lines = ["x,2026-01-01,A,sold,1,USD,total,,{first}", "y,2026-01-01,A,sold,1,USD,total,,{second}"]
-  cautions_for(lines.map(line => line[..])).any(caution => caution.starts_with("Possible resale"))
+  cautions_for(lines.map(line => line[..]), samples.footing())
+    .any(caution => caution.starts_with("Possible resale"))
 }
 
 test "no invisible character hides a suspected resale, wherever it is" {

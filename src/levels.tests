@@ -1,20 +1,18 @@
 import ./samples { date }
 import ./sheet { Mistake }
 
-fn read_lines(lines: Str) -> Index { read("date,level\n{lines}", 366) }
-
 fn level(value: Factor) -> Level { Level { date: date("2020-01-01"), value } }
 
 test "the newest level on or before the date is used, in whatever order they're listed" {
-  index = read_lines("2020-03-01,130\n2020-01-01,62.5\n2020-06-01,999")
+  index = samples.index("2020-03-01,130\n2020-01-01,62.5\n2020-06-01,999")
   expect index.level_on(date("2019-12-31")) fails :no_level
   expect index.level_on(date("2020-02-29")) == level(62.5)
   expect index.level_on(date("2020-03-01")).value == 130
-  expect read_lines("").level_on(date("2020-03-01")) fails :no_level
+  expect samples.index("").level_on(date("2020-03-01")) fails :no_level
 }
 
 test "a level is good for the allowed number of days, even if a later one is nearer" {
-  index = read_lines("2020-01-01,100\n2021-01-03,110")
+  index = samples.index("2020-01-01,100\n2021-01-03,110")
   expect index.level_on(date("2021-01-01")) == level(100)
   expect index.level_on(date("2021-01-02")) fails :stale_level(Level { value: 100, .. }, 366)
 }
@@ -27,8 +25,8 @@ test "the file is read as the others are" {
 
 test "a level may be repeated, but not contradicted" {
   repeated = "2020-01-01,100\n2020-01-01,100.0\n"
-  expect read_lines(repeated).level_on(date("2020-01-01")) == level(100)
-  expect read_lines(repeated + "2020-01-01,101") fails Mistake {
+  expect samples.index(repeated).level_on(date("2020-01-01")) == level(100)
+  expect samples.index(repeated + "2020-01-01,101") fails Mistake {
     line: 4,
     message: "line 2 has a different level for the same day",
   }
@@ -36,8 +34,8 @@ test "a level may be repeated, but not contradicted" {
 
 test "a level that can't be right is refused" {
   cell = each("0", "-1", "", `"1,275"`, "1e2", "100%", "0.0000000000001")
-  expect read_lines("2020-01-01,{cell}") fails Mistake { line: 2, .. }
-  expect read_lines("2020-01,100") fails Mistake { line: 2, .. }
+  expect samples.index("2020-01-01,{cell}") fails Mistake { line: 2, .. }
+  expect samples.index("2020-01,100") fails Mistake { line: 2, .. }
 }
 
 test "an adjusted price is rounded once, with a half going up" {

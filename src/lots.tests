@@ -4,7 +4,7 @@ import ./samples { mistake_in }
 fn read_lines(lines: Str) -> List<Lot> { read(samples.sales_file(lines)) }
 
 test "a sale is read" {
-  date = Date.of(2026, 3, 5) else panic("that's a date")
+  date = samples.date("2026-03-05")
   price = Price { amount: 1200, currency: "GBP", basis: :hammer }
   sale = Sale { date, house: "Ashby", price }
   expect read_lines(`A1,2026-03-05,Ashby,Sold,"1,200",gbp,Hammer,B1; b2;,Oak chest`) == [

@@ -4,8 +4,7 @@ import ./sheet { Mistake }
 fn read_lines(lines: Str) -> Premiums { read("house,currency,since,above,percent\n{lines}") }
 
 fn Premiums.on_1000(self, house: Str, currency: Currency, date: Str) -> Amount? {
-  day = Date.parse(date) else panic("that's a date")
-  @find(house, currency, day).map(found => found.premium(1000))
+  @find(house, currency, samples.date(date)).map(found => found.premium(1000))
 }
 
 test "tiers may be listed in any order, and a house spelled in any case" {

@@ -1,10 +1,10 @@
+import ./samples
 import ./sheet { Mistake }
 
 fn read_lines(lines: Str) -> Rates { read("date,from,to,rate\n{lines}") }
 
 fn Rates.dollars_for_100_pounds(self, date: Str) -> Amount? {
-  day = Date.parse(date) else panic("that's a date")
-  quote = try @latest("GBP", "USD", day)
+  quote = try @latest("GBP", "USD", samples.date(date))
   quote.convert(100, "GBP")
 }
 
@@ -56,7 +56,7 @@ test "each rate that's read is found on its own day, and no other" (generated: L
   )
 
   wanted = Line { day: each(1..=4), from: :gbp, to: each(Code.usd, :eur) }
-  date = Date.of(2026, 1, wanted.day) else panic("that's a date")
+  date = samples.date("2026-01-0{wanted.day}")
   found = rates.latest("GBP", wanted.to.name.upper_ascii(), date)
   at = lines.find(wanted) else lines.find(Line { ..wanted, from: wanted.to, to: :gbp })
   if at is some(k) {

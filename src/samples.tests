@@ -1,5 +1,6 @@
 // Inputs and helpers that several modules' tests share.
 import time { Date }
+import ./levels { Index }
 import ./lots { Lot }
 import ./premiums
 import ./pricing { Footing }
@@ -27,6 +28,12 @@ pub fn date(text: Str) -> Date { Date.parse(text) else panic("that's a date") }
 
 pub fn footing_as_of(day: Str) -> Footing {
   Footing { ..footing(), valuation: Valuation(date(day)) }
+}
+
+pub fn index(lines: Str) -> Index { levels.read("date,level\n{lines}", 366) }
+
+pub fn indexed_footing(day: Str, level_lines: Str) -> Footing {
+  Footing { ..footing(), valuation: Valuation.indexed(date(day), index(level_lines)) }
 }
 
 // Returns the line and the message with which `read` refuses the text.
