@@ -42,11 +42,65 @@ pub data Appraisal {
   unadjusted: Estimate?,  // from the same sales before the index, or none if there's no index
 }
 
+// The claims follow the numbered rules in NOTES.md. The last two only serve other proofs.
 pub fn appraise(records: [Lot], footing: Footing, excluded: Exclusions) -> Appraisal {
   claim result.treatments.size == records.size
-  claim result.range == estimate.of(result.treatments.filter_map(each => each.counted_price()))
 
-  // With an index, the same method is also applied to what the counted sales' buyers paid.
+  // Rules 1, 2, 4 and 11: only sales count, each with its premium once, at a rate of its time, and
+  // adjusted once if there's an index. The rest of rule 2 is proved in withdrawn_lots.stet.
+  claim every i, lot in records {
+    if result.treatments[i] is :counted(working) {
+      lot.outcome is :sold(sale) and is_restated(sale, footing, working)
+    }
+  }
+
+  // Rule 3: if a record counts, no other record of its piece counts, or sold after it and by the
+  // valuation date.
+  claim every i, a in records {
+    every j, b in records {
+      if result.treatments[i] is :counted(_) and are_one_piece(records, a, b) and j != i {
+        result.treatments[j] is not :counted(_)
+          and if a.outcome is :sold(counted) and b.sale_by(footing.as_of()) is some(other) {
+            other.date <= counted.date
+          }
+      }
+    }
+  }
+
+  // Rule 3: a sale counts, or else can't be priced, exactly when it's its piece's latest and isn't
+  // excluded.
+  claim if have_distinct_ids(records) {
+    every i, lot in records {
+      (result.treatments[i] is :counted(_) | :unpriced(_))
+        == (pieces.is_latest_sale(records, footing.as_of(), lot)
+          and not excluded.reasons.has(lot.id.key))
+    }
+  }
+
+  // Rule 3: a sale is only replaced by its own piece's latest sale, which counts, can't be priced
+  // or is excluded. So a withdrawn lot or a later sale replaces none, and nor does a record that no
+  // chain of references connects to it.
+  claim every i, lot in records {
+    if result.treatments[i] is :resold(k, _) {
+      k < records.size
+        and result.treatments[k] is :counted(_) | :unpriced(_) | :excluded(_, _)
+        and (if have_distinct_ids(records) {
+          pieces.is_latest_sale(records, footing.as_of(), records[k])
+        })
+        and are_one_piece(records, lot, records[k])
+    }
+  }
+
+  // Rule 5: the range is drawn from the counted prices. Any counted sale gives one, and its ends
+  // are among those prices.
+  claim result.range == estimate.of(result.treatments.filter_map(each => each.counted_price()))
+  claim (result.range is not none) == result.treatments.any(each => each is :counted(_))
+  claim if result.range is some(range) {
+    result.treatments.any(each => each is :counted(working) and working.price() == range.low)
+      and result.treatments.any(each => each is :counted(working) and working.price() == range.high)
+  }
+
+  // Rule 5: with an index, the unadjusted range is drawn in the same way from what buyers paid.
   claim result.unadjusted
     == if footing.indexing() is none {
       none
@@ -61,28 +115,26 @@ pub fn appraise(records: [Lot], footing: Footing, excluded: Exclusions) -> Appra
       )
   }
 
-  // Any counted sale gives a range, and its ends are the prices of counted sales.
-  claim (result.range is not none) == result.treatments.any(each => each is :counted(_))
-  claim if result.range is some(range) {
-    result.treatments.any(each => each is :counted(working) and working.price() == range.low)
-      and result.treatments.any(each => each is :counted(working) and working.price() == range.high)
+  // Rule 6: a record that doesn't count is left out for a reason that's true of it.
+  claim every i, lot in records {
+    match result.treatments[i] {
+      :counted(_) | :sold_later => true  // These are under rules 1 and 10.
+      :unpriced(gap) => lot.outcome is :sold(sale) and pricing.has_gap(sale, footing, gap)
+      :resold(_, priced) | :excluded(_, priced) =>
+        lot.outcome is :sold(sale) and pricing.is_right(sale, footing, priced)
+      :withdrawn(listed) => lot.outcome == :withdrawn(listed)
+      :unsold(listed) => lot.outcome == :unsold(listed)
+    }
   }
 
-  // No price counts as nothing.
+  // Rule 9: no price counts as nothing, so no range starts there.
   claim every treatment in result.treatments {
     if treatment is :counted(working) { working.price() > 0 }
   }
 
   claim if result.range is some(range) { range.low > 0 }
 
-  // Only sales count, and each at its restated price.
-  claim every i, lot in records {
-    if result.treatments[i] is :counted(working) {
-      lot.outcome is :sold(sale) and is_restated(sale, footing, working)
-    }
-  }
-
-  // A sale after the valuation date is always left out for that reason, so it never counts.
+  // Rule 10: a sale after the valuation date is left out for that reason, and no other record is.
   claim every i, lot in records {
     (result.treatments[i] is :sold_later)
       == (lot.outcome is :sold(sale)
@@ -90,18 +142,8 @@ pub fn appraise(records: [Lot], footing: Footing, excluded: Exclusions) -> Appra
         and sale.date > valuation.date)
   }
 
-  // Any other sale that the appraiser names is left out with the reason given, whether or not it's
-  // its piece's latest or can be priced. No other record is.
-  claim every i, lot in records {
-    if result.treatments[i] is :excluded(reason, _) {
-      lot.is_sold_by(footing.as_of()) and excluded.reasons.get(lot.id.key) == reason
-    } else {
-      not (lot.is_sold_by(footing.as_of()) and excluded.reasons.has(lot.id.key))
-    }
-  }
-
-  // Nothing that goes into a counted price is dated after the valuation date. Its premium is that
-  // of the sale's own date, as the claims above say.
+  // Rule 10: nothing that goes into a counted price is dated after the valuation date. Its premium
+  // is that of the sale's own date, as the claim for rule 1 says.
   claim every i, lot in records {
     if result.treatments[i] is :counted(working) and footing.valuation is some(valuation) {
       lot.outcome is :sold(sale)
@@ -113,57 +155,19 @@ pub fn appraise(records: [Lot], footing: Footing, excluded: Exclusions) -> Appra
     }
   }
 
-  // Every other record is left out for a reason that's true of it.
+  // Rule 12: a sale by the valuation date that the appraiser names is left out with the reason
+  // given, whether or not it's its piece's latest or can be priced. No other record is. That its
+  // price never affects the range is proved in excluded_sales.stet.
   claim every i, lot in records {
-    match result.treatments[i] {
-      :counted(_) => true
-      :unpriced(gap) => lot.outcome is :sold(sale) and pricing.has_gap(sale, footing, gap)
-      :resold(_, priced) | :excluded(_, priced) =>
-        lot.outcome is :sold(sale) and pricing.is_right(sale, footing, priced)
-      :sold_later => lot.outcome is :sold(_) and not lot.is_sold_by(footing.as_of())
-      :withdrawn(listed) => lot.outcome == :withdrawn(listed)
-      :unsold(listed) => lot.outcome == :unsold(listed)
+    if result.treatments[i] is :excluded(reason, _) {
+      lot.is_sold_by(footing.as_of()) and excluded.reasons.get(lot.id.key) == reason
+    } else {
+      not (lot.is_sold_by(footing.as_of()) and excluded.reasons.has(lot.id.key))
     }
   }
 
-  // A sale is only replaced by its own piece's latest sale, which counts, can't be priced or is
-  // excluded. So a withdrawn lot or a later sale replaces none, and nor does a record that no chain
-  // of references connects to it.
-  claim every i, lot in records {
-    if result.treatments[i] is :resold(k, _) {
-      k < records.size
-        and result.treatments[k] is :counted(_) | :unpriced(_) | :excluded(_, _)
-        and (if have_distinct_ids(records) {
-          pieces.is_latest_sale(records, footing.as_of(), records[k])
-        })
-        and are_one_piece(records, lot, records[k])
-    }
-  }
-
-  // If a record counts, no other record of its piece counts, or sold after it and by the
-  // valuation date.
-  claim every i, a in records {
-    every j, b in records {
-      if result.treatments[i] is :counted(_) and are_one_piece(records, a, b) and j != i {
-        result.treatments[j] is not :counted(_)
-          and if a.outcome is :sold(counted) and b.sale_by(footing.as_of()) is some(other) {
-            other.date <= counted.date
-          }
-      }
-    }
-  }
-
-  // A sale counts, or else can't be priced, exactly when it's its piece's latest and isn't
-  // excluded.
-  claim if have_distinct_ids(records) {
-    every i, lot in records {
-      (result.treatments[i] is :counted(_) | :unpriced(_))
-        == (pieces.is_latest_sale(records, footing.as_of(), lot)
-          and not excluded.reasons.has(lot.id.key))
-    }
-  }
-
-  // A record counts exactly when it's its piece's latest sale, isn't excluded and can be priced.
+  // These two state no rule. They let this module's parts compare two appraisals, by naming the
+  // calls that decide whether a record counts, and at what price.
   claim every i, lot in records {
     (result.treatments[i] is :counted(_))
       == (lot.outcome is :sold(sale)
@@ -172,7 +176,6 @@ pub fn appraise(records: [Lot], footing: Footing, excluded: Exclusions) -> Appra
         and pricing.restate(sale, footing) is :priced(_))
   }
 
-  // A counted price depends on nothing but the sale and the footing.
   claim every i, lot in records {
     if result.treatments[i] is :counted(working) and lot.outcome is :sold(sale) {
       pricing.restate(sale, footing) == :priced(working)

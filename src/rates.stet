@@ -7,10 +7,6 @@ import ./sheet { Row }
 // On `date`, one unit of `base` bought `rate` units of `counter`.
 pub data Quote { date: Date, base: Currency, counter: Currency, rate: Factor }
 
-pub fn Quote.is_between(self, a: Currency, b: Currency) -> Bool {
-  (@base == a and @counter == b) or (@base == b and @counter == a)
-}
-
 // Converts an amount in one of the quote's currencies to the other, to the nearest cent. Returns
 // none if that's too large to hold.
 pub fn Quote.convert(self, amount: Amount, currency: Currency) -> Amount? {
@@ -112,7 +108,6 @@ proof fn filter_keeps_order(quotes: [Quote], keep: fn(Quote) -> Bool) {
 // Returns the newest quote between two currencies that isn't after the date. If that day has one in
 // each direction, it's the one from `source` to `target`.
 pub fn Rates.latest(self, source: Currency, target: Currency, date: Date) -> Quote? {
-  claim if result is some(quote) { quote.is_between(source, target) and quote.date <= date }
   claim match result {
     some(quote) => @is_newest(quote, source, target, date)
     none => every quote: Quote { not @offers(quote, source, target, date) }
