@@ -1,6 +1,6 @@
 // Lets a file repeat a day's rate or level, but not contradict it.
 import ./money { Factor }
-import ./sheet { Row }
+import ./rows { Row }
 
 // What a column has held so far. A key is a day, with whatever else a value is for.
 pub type SeenFactors<K: Key + Copy + Owned> { column: Text, first: Map<K, Sighting> }

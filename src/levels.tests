@@ -1,5 +1,5 @@
+import ./rows { Mistake }
 import ./samples { date }
-import ./sheet { Mistake }
 
 fn level(value: Factor) -> Level { Level { date: date("2020-01-01"), value } }
 

@@ -2,7 +2,8 @@
 import time { Date }
 import unicode
 import ./money { Amount, Currency }
-import ./sheet { Mistake, Row }
+import ./rows { Mistake, Row }
+import ./sheet
 import ./spelling
 
 // `earlier` names other records of the same piece, which needn't be in the file.

@@ -12,7 +12,7 @@ import ./premiums { Premiums }
 import ./pricing { Footing }
 import ./rates { Rates }
 import ./report
-import ./sheet { Mistake }
+import ./rows { Mistake }
 import ./valuation { Valuation }
 
 // Estimates an antique's value range from auction results, and shows how each was treated.

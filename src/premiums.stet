@@ -1,8 +1,9 @@
 // Each auction house's buyer's premium, by currency and by when it took effect.
 import time { Date }
 import ./money { Amount, Currency }
+import ./rows { Row }
 import ./schedule { Hundredths, Percent, Schedule, Tier }
-import ./sheet { Row }
+import ./sheet
 import ./spelling
 
 // Terms with no date apply until the house's first dated ones.

@@ -1,5 +1,5 @@
+import ./rows { Mistake }
 import ./samples { mistake_in }
-import ./sheet { Mistake }
 
 fn read_lines(lines: Str) -> Premiums { read("house,currency,since,above,percent\n{lines}") }
 

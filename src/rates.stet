@@ -2,7 +2,8 @@
 import time { Date }
 import ./contradictions { SeenFactors }
 import ./money { Amount, Currency, Factor, Money, Ratio }
-import ./sheet { Row }
+import ./rows { Row }
+import ./sheet
 
 // On `date`, one unit of `base` bought `rate` units of `counter`.
 pub data Quote { date: Date, base: Currency, counter: Currency, rate: Factor }

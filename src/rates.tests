@@ -1,5 +1,5 @@
+import ./rows { Mistake }
 import ./samples
-import ./sheet { Mistake }
 
 fn read_lines(lines: Str) -> Rates { read("date,from,to,rate\n{lines}") }
 

@@ -5,7 +5,7 @@ import ./lots { Lot }
 import ./premiums
 import ./pricing { Footing }
 import ./rates
-import ./sheet { Mistake }
+import ./rows { Mistake }
 import ./valuation { Valuation }
 
 // Dollars, with one house that charges 25% up to 1,000 and 20% above, and one rate for pounds.

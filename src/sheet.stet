@@ -1,12 +1,7 @@
 // Reads the CSV files that an appraiser saves from a spreadsheet.
 import csv
-import time { Date }
-import ./money { Amount, BadNumber, Currency, Factor, Ratio }
+import ./rows { Mistake, Row }
 import ./spelling
-
-pub data Mistake { line: Int, message: Text }
-
-pub type Row { pub readonly line: Int, cells: Map<Text, Text> }
 
 // Passes on each row that isn't blank before it reads the next, so that the first mistake is the
 // one that's reported. Every one of `columns` has to be in the header, even one whose cells may be
@@ -34,7 +29,7 @@ fn read_rows(text: Str, columns: [Str], handle: fn(Row) fails Mistake) {
     check_quotes(reader, separator, header.size)
     var cells = Map<Text, Text>()
     for i, column in columns { cells[column] = spelling.tidy(reader.row[positions[i]]) }
-    if cells.any((_, cell) => not cell.is_empty()) { handle(Row { line: reader.line, cells }) }
+    if cells.any((_, cell) => not cell.is_empty()) { handle(Row(reader.line, cells)) }
   }
 }
 
@@ -81,51 +76,4 @@ fn find_column(header: [Text], column: Str, line: Int) -> Size {
 
   header.find(column)
     else fail Mistake { line, message: "the header has no column named \"{column}\"" }
-}
-
-// Returns the cell's words, with one space between them.
-pub fn Row.text(self, column: Str) -> Str {
-  @cells.get(column) else panic("the column was asked for when the file was read")
-}
-
-pub fn Row.is_blank(self, column: Str) -> Bool { @text(column).is_empty() }
-
-pub fn Row.mistake(self, message: Str) -> Mistake { Mistake { line: @line, message } }
-
-pub fn Row.unexpected(self, column: Str, expected: Str) -> Mistake {
-  found = if @is_blank(column) { "blank" } else { "\"{@text(column)}\"" }
-  @mistake("{column} is {found}, but should be {expected}")
-}
-
-fn Row.bad_number(self, column: Str, problem: BadNumber, expected: Str) -> Mistake {
-  :too_large(limit) = problem else return @unexpected(column, expected)
-  @mistake("{column} is \"{@text(column)}\", which is too large: the limit is {limit}")
-}
-
-pub fn Row.name(self, column: Str) -> Text {
-  if @is_blank(column) { fail @unexpected(column, "filled in") }
-  @text(column)
-}
-
-pub fn Row.date(self, column: Str) -> Date {
-  Date.parse(@text(column)) else fail @unexpected(column, "a date such as 2026-03-31")
-}
-
-pub fn Row.amount(self, column: Str) -> Amount {
-  money.parse_amount(@text(column)) catch e {
-    fail @bad_number(column, e, "an amount such as 12500.50")
-  }
-}
-
-pub fn Row.factor(self, column: Str) -> Factor {
-  expected = "a number such as 1.2745, above 0 and with at most 12 places"
-  number = money.parse_decimal<Ratio>(@text(column)) catch e {
-    fail @bad_number(column, e, expected)
-  }
-
-  Factor.of(number) else fail @unexpected(column, expected)
-}
-
-pub fn Row.currency(self, column: Str) -> Currency {
-  money.parse_currency(@text(column)) else fail @unexpected(column, "a code such as USD")
 }

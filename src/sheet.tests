@@ -1,42 +1,38 @@
 import unicode
-import ./levels
-import ./lots
-import ./premiums
-import ./rates
 import ./samples { mistake_in }
 
-fn rows(text: Str, columns: [Str]) -> List<Row> {
+fn rows_in(text: Str, columns: [Str]) -> List<Row> {
   var found = List<Row>()
   each_row(text, columns, row => found.push(row))
   found
 }
 
-fn read_a_and_b(text: Str) -> List<Row> { rows(text, ["a", "b"]) }
+fn read_a_and_b(text: Str) -> List<Row> { rows_in(text, ["a", "b"]) }
 
 test "columns are found by name, whatever the separator, and others are ignored" {
   separator = each(",", ";", "\t")
-  found = rows("\u{feff}Notes, B ,A\r\nx,2,1\r\n".replace(",", separator), ["a", "b"])
+  found = rows_in("\u{feff}Notes, B ,A\r\nx,2,1\r\n".replace(",", separator), ["a", "b"])
   expect found.map(row => (row.line, Text(row.text("a")), Text(row.text("b")))) == [(2, "1", "2")]
 }
 
 test "blank rows are skipped, and a cell's spacing is tidied" {
-  found = rows("a,b\n,\n\n\" oak \n chest\",\n", ["a", "b"])
+  found = rows_in("a,b\n,\n\n\" oak \n chest\",\n", ["a", "b"])
   expect found.map(row => (row.line, Text(row.text("a")))) == [(4, "oak chest")]
 }
 
 test "a missing column is a mistake" {
-  expect rows(each("", "a,c\n1,2\n"), ["b"]) fails Mistake {
+  expect rows_in(each("", "a,c\n1,2\n"), ["b"]) fails Mistake {
     line: 1,
     message: "the header has no column named \"b\"",
   }
 }
 
 test "an unquoted comma in an amount is a mistake, and doesn't shift the cells" {
-  expect rows("a,b\n1,2\n12,500,3\n", ["a", "b"]) fails Mistake { line: 3, .. }
+  expect rows_in("a,b\n1,2\n12,500,3\n", ["a", "b"]) fails Mistake { line: 3, .. }
 }
 
 test "two columns of notes may have the same heading" {
-  expect rows("a,Notes,notes\n1,x,y\n", ["a"]).map(row => Text(row.text("a"))) == ["1"]
+  expect rows_in("a,Notes,notes\n1,x,y\n", ["a"]).map(row => Text(row.text("a"))) == ["1"]
 }
 
 test "a header is accepted exactly when it has each wanted column once" {
@@ -45,10 +41,10 @@ test "a header is accepted exactly when it has each wanted column once" {
   text = "{header.join(",")}\n0,1,2,3\n"
   names = header.map(name => name.lower_ascii())
   if names.count(name => name == "a") == 1 and names.count(name => name == "b") == 1 {
-    [row] = rows(text, ["a", "b"]) else panic("there should be one row")
+    [row] = rows_in(text, ["a", "b"]) else panic("there should be one row")
     expect row.text("a").to_int() == names.find("a") and row.text("b").to_int() == names.find("b")
   } else {
-    expect rows(text, ["a", "b"]) fails Mistake { line: 1, .. }
+    expect rows_in(text, ["a", "b"]) fails Mistake { line: 1, .. }
   }
 }
 
@@ -69,7 +65,7 @@ test "stray quotes on two rows are a mistake, wherever they are" {
   lower[each(0..cells.size)] = closing
   lines: List<List<Text>> = if each(false, true) { [upper, lower] } else { [upper, cells, lower] }
   text = ([header] + lines).map(line => line.join(separator)).join(each("\n", "\r\n\r\n"))
-  expect rows(text, header.map(name => name[..])) fails Mistake { .. }
+  expect rows_in(text, header.map(name => name[..])) fails Mistake { .. }
 }
 
 test "quotes that would be refused for hiding a row are refused in the header too" {
@@ -90,9 +86,9 @@ test "quotes that would be refused for hiding a row are refused in the header to
   // The quote may be in a column that's wanted, or in one that's ignored.
   wanted = header[..each(2, header.size)].map(name => name[..])
   problem = "a quote isn't closed until a later row"
-  expect mistake_in("{header.join(separator)}\n{text}", file => rows(file, wanted))
+  expect mistake_in("{header.join(separator)}\n{text}", file => rows_in(file, wanted))
     == "2: {problem}"
-  expect mistake_in(text, file => rows(file, wanted)) == "1: {problem}"
+  expect mistake_in(text, file => rows_in(file, wanted)) == "1: {problem}"
 }
 
 test "a heading may have a line break and separators exactly when a cell may" (gaps: List<Bool>) {
@@ -110,11 +106,11 @@ test "a title of two lines isn't taken for a hidden row" {
 test "a description may have line breaks, and any number of commas" {
   description = "Bureau{", oak".repeat(each(0..6))}\nEnglish{", 1725".repeat(each(0..6))}"
   cell = "\"{description}\""
-  expect rows("a,b,c\n{each("{cell},1,2", "1,{cell},2", "1,2,{cell}")}", ["a"]).size == 1
+  expect rows_in("a,b,c\n{each("{cell},1,2", "1,{cell},2", "1,2,{cell}")}", ["a"]).size == 1
 }
 
 test "a row with too few cells is a mistake" {
-  expect rows("a,b\n1,2\n3\n", ["a", "b"]) fails Mistake { line: 3, .. }
+  expect rows_in("a,b\n1,2\n3\n", ["a", "b"]) fails Mistake { line: 3, .. }
 }
 
 table Scrap | typed: Str {
@@ -157,7 +153,7 @@ test "a file reads the same with any separator, whatever its free text holds" (
     for edit line in lines { line.reverse() }
   }
 
-  found = rows(saved(lines, separator), ["a", "b"]) catch e {
+  found = rows_in(saved(lines, separator), ["a", "b"]) catch e {
     expect e.message == "a quote isn't closed until a later row"
     expect lines.any(line => line.any(cell => cell.has('\n') and cell.count(separator) >= 2))
     return
@@ -173,7 +169,7 @@ test "a column that's called missing really is, whatever the free text holds" (
   var header: List<Text> = ["a", "b", "c", free_text(heading.filter(scrap => scrap != :line))]
   missing = replace(edit header[each(0..3)], "other")
   lines = [header] + drawn.map(scraps => List<Text>.filled(4, free_text(scraps)))
-  expect mistake_in(saved(lines, each(",", ";", "\t", "|")), file => rows(file, ["a", "b", "c"]))
+  expect mistake_in(saved(lines, each(",", ";", "\t", "|")), file => rows_in(file, ["a", "b", "c"]))
     == "1: the header has no column named \"{missing}\""
 }
 
@@ -182,7 +178,7 @@ test "if several separators give every column, the first of comma, semicolon, ta
   first = each(0..3)
   (chosen, other) = (in_order[first], in_order[each(first + 1..4)])
   text = "a{other}b{other}x{chosen}a{chosen}b\n1{other}2{other}x{chosen}3{chosen}4\n"
-  expect rows(text, ["a", "b"]).map(row => Text(row.text("a"))) == ["3"]
+  expect rows_in(text, ["a", "b"]).map(row => Text(row.text("a"))) == ["3"]
 }
 
 test "a misplaced quote in the header isn't taken for a missing column" {
@@ -198,62 +194,4 @@ test "a quote that's in order isn't blamed when every column is missing" {
 test "a heading that mentions a missing column doesn't get another called missing" {
   expect mistake_in("a;value;Source, b, note\n1;2;ONS\n", read_a_and_b)
     == `1: the header has no column named "b"`
-}
-
-// A column of numbers, the largest that it takes, and a file with # for one of its cells.
-table Number | limit: Str             | file: Str {
-  level      | "9223372.036854775807" | "date;level\n2026-01-01;#"
-  rate       | "9223372.036854775807" | "date;from;to;rate\n2026-01-01;GBP;USD;#"
-  above      | "92233720368547758.07" | "house;currency;since;above;percent\nA;USD;;0;5\nA;USD;;#;5"
-  price      | "92233720368547758.07" | one_sale
-}
-
-const one_sale = samples.sales_file("a,2026-01-01,A,sold,#,USD,total,,").replace(",", ";")
-
-fn Number.verdict(self, cell: Str) -> Text {
-  text = @file.replace("#", cell)
-  match self {
-    :level => _ = levels.read(text, 0) catch e { return e.message }
-    :rate => _ = rates.read(text) catch e { return e.message }
-    :above => _ = premiums.read(text) catch e { return e.message }
-    :price => _ = lots.read(text) catch e { return e.message }
-  }
-
-  "accepted"
-}
-
-fn Number.too_large(self, cell: Str) -> Text {
-  "{@name} is \"{cell}\", which is too large: the limit is {@limit}"
-}
-
-type Digit = Int where 0 <= it <= 9
-
-test "a number that's well written is accepted up to its limit, and is too large beyond it" (
-  drawn: List<Digit>,
-) {
-  number = each(Number.all)
-  whole = "9{drawn.map(digit => "{digit}").join("")}".pad_end(each(1..=24), '0')
-  (most, _) = number.limit.cut('.')
-  cell = whole + each("", ".00")
-  fits = (whole.size, whole[..]) <= (most.size, most)
-  expect number.verdict(cell) == if fits { "accepted" } else { number.too_large(cell) }
-}
-
-test "the limit that a message gives is the very last number that's accepted" {
-  number = each(Number.all)
-  next = "{number.limit.trim_suffix("7")}8"
-  expect number.verdict(each("", "000") + number.limit) == "accepted"
-  expect number.verdict(next) == number.too_large(next)
-}
-
-test "an amount with thousands separators may be too large" {
-  (number, cell) = (each(Number.price, :above), "100,000,000,000,000,000")
-  expect number.verdict("92,233,720,368,547,758.07") == "accepted"
-  expect number.verdict(cell) == number.too_large(cell)
-}
-
-test "a large number that's badly written is refused for how it's written" {
-  digits = "9".repeat(21)
-  cell = each("-{digits}", "{digits}.1234567890123", "{digits},50", "{digits},500", "1e30")
-  expect each(Number.all).verdict(cell).contains("but should be")
 }
