@@ -2,6 +2,7 @@
 import csv
 import ./rows { Mistake, Row }
 import ./spelling
+import ./stray_quotes
 
 // Passes on each row that isn't blank before it reads the next, so that the first mistake is the
 // one that's reported. Every one of `columns` has to be in the header, even one whose cells may be
@@ -18,15 +19,16 @@ fn read_rows(text: Str, columns: [Str], handle: fn(Row) fails Mistake) {
   var reader = csv.reader(text, separator)
   header: List<Text> = if reader.next() { reader.row.map(name => spelling.key(name)) } else { [] }
 
-  // A row has every wanted column, so a header that's shorter doesn't give a row's size.
-  check_quotes(reader, separator, max(header.size, columns.size))
+  // A hidden row would have at least the wanted columns. By the header's size alone, a title of two
+  // lines in one cell would be blamed on a stray quote, when the mistake is that it has no columns.
+  stray_quotes.check(reader, separator, max(header.size, columns.size))
   positions = columns.map(column => find_column(header, column, reader.line))
   while reader.next() {
     if reader.row.size != header.size {
       fail csv.ParseError { line: reader.line, kind: :wrong_cell_count }
     }
 
-    check_quotes(reader, separator, header.size)
+    stray_quotes.check(reader, separator, header.size)
     var cells = Map<Text, Text>()
     for i, column in columns { cells[column] = spelling.tidy(reader.row[positions[i]]) }
     if cells.any((_, cell) => not cell.is_empty()) { handle(Row(reader.line, cells)) }
@@ -53,20 +55,6 @@ fn header_fit(text: Str, separator: csv.Separator, columns: [Str]) -> (Int, Bool
   is_readable = reader.next() catch _ { false }
   header = reader.row.map(name => spelling.key(name))
   (columns.count(column => header.has(column)), is_readable)
-}
-
-fn check_quotes(reader: csv.Reader, separator: csv.Separator, row_size: Size) {
-  if reader.row.any(cell => hides_a_row(cell, separator, row_size)) {
-    fail Mistake { line: reader.line, message: "a quote isn't closed until a later row" }
-  }
-}
-
-// Two stray quotes, such as ditto marks, make one cell of all that's between them. That has a line
-// break and a row's worth of separators. So may a description, but there a space follows most.
-fn hides_a_row(cell: Str, separator: csv.Separator, row_size: Size) -> Bool {
-  if not cell.has('\n') { return false }
-  parts = cell.split(separator).list()
-  parts.size >= row_size and 2 * parts.count(part => part.starts_with(" ")) < parts.size
 }
 
 fn find_column(header: [Text], column: Str, line: Int) -> Size {
