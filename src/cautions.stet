@@ -138,7 +138,7 @@ fn about_shared_missing_ids(records: [Lot], positions: Map<Text, Size>) -> List<
 fn about_ties(records: [Lot], standings: [Standing]) -> List<Text> {
   var tied_by_latest = Map<Size, List<Str>>()
   for i, standing in standings {
-    if standing.is_tied and standing.latest is some(latest) {
+    if standing.is_contender and standing.latest is some(latest) {
       tied_by_latest.get_or_insert(latest, []).push(records[i].id.text)
     }
   }

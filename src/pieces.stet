@@ -101,8 +101,8 @@ pub spec fn is_latest_sale(records: [Lot], as_of: Date?, lot: Lot) -> Bool {
 }
 
 // True of the sales on a piece's last day that no other on that day leads to, or of them all, if a
-// circle leaves none.
-pub spec fn is_tied(records: [Lot], as_of: Date?, lot: Lot) -> Bool {
+// circle leaves none. A lone contender is the latest sale, and two or more are a tie.
+pub spec fn is_contender(records: [Lot], as_of: Date?, lot: Lot) -> Bool {
   is_on_last_day(records, as_of, lot)
     and (not is_led_to(records, as_of, lot) or every other in records {
       if is_on_last_day(records, as_of, other) and are_one_piece(records, lot, other) {
@@ -112,8 +112,8 @@ pub spec fn is_tied(records: [Lot], as_of: Date?, lot: Lot) -> Bool {
 }
 
 pub data Standing {
-  latest: Size?,  // the position of its piece's latest sale, or none if the piece hadn't sold
-  is_tied: Bool,  // whether it's that sale, or lost to it only by its id
+  latest: Size?,       // the position of its piece's latest sale, or none if the piece hadn't sold
+  is_contender: Bool,  // whether it's that sale, or lost to it only by its id
 }
 
 // Returns where each record stands among those of its piece.
@@ -147,18 +147,18 @@ pub fn standings(records: [Lot], as_of: Date?) -> List<Standing> {
     }
   }
 
-  // The latest sale is one of those that are tied, so the ids decide only if there's another.
+  // The latest sale is one of the contenders, so the ids decide only if there's another.
   claim if have_distinct_ids(records) {
-    every i, lot in records { result[i].is_tied == is_tied(records, as_of, lot) }
+    every i, lot in records { result[i].is_contender == is_contender(records, as_of, lot) }
   }
 
   claim every i in 0..records.size {
-    if result[i].latest == i { result[i].is_tied }
+    if result[i].latest == i { result[i].is_contender }
   }
 
   pieces = identify(records)
-  is_last_day = on_last_day(records, as_of, pieces)
-  is_earlier = named_as_earlier(records, as_of, is_last_day)
+  on_last_day = flag_on_last_day(records, as_of, pieces)
+  led_to = flag_led_to(records, as_of, on_last_day)
   var latest = Map<Size, Size>()
   for i, lot in records {
     invariant every piece, k in latest {
@@ -186,21 +186,21 @@ pub fn standings(records: [Lot], as_of: Date?) -> List<Standing> {
       best = records[k].sale() else panic("only sales are kept")
 
       // Within one day the references decide, and then the ids, so the order of rows never does.
-      rank = (sale.date, not is_earlier[i], lot.id.key[..])
-      if rank < (best.date, not is_earlier[k], records[k].id.key[..]) { continue }
+      rank = (sale.date, not led_to[i], lot.id.key[..])
+      if rank < (best.date, not led_to[k], records[k].id.key[..]) { continue }
     }
 
     latest[pieces[i]] = i
   }
 
   List.filled_by(records.size, i => {
-    k = latest.get(pieces[i]) else return Standing { latest: none, is_tied: false }
-    Standing { latest: k, is_tied: is_last_day[i] and is_earlier[i] == is_earlier[k] }
+    k = latest.get(pieces[i]) else return Standing { latest: none, is_contender: false }
+    Standing { latest: k, is_contender: on_last_day[i] and led_to[i] == led_to[k] }
   })
 }
 
 // Returns a flag for each record, which is set for the sales that dates alone can't rule out.
-fn on_last_day(records: [Lot], as_of: Date?, pieces: [Size]) -> List<Bool> {
+fn flag_on_last_day(records: [Lot], as_of: Date?, pieces: [Size]) -> List<Bool> {
   proved require pieces.size == records.size and every i, a in records {
     every j, b in records { (pieces[i] == pieces[j]) == are_one_piece(records, a, b) }
   }
@@ -252,9 +252,9 @@ fn Sources.merged(self, other: Sources) -> Sources {
 
 // Returns a flag for each record. That of a sale on its piece's last day is set if another such
 // sale's references lead to it. Its own don't count, though they may come back to it.
-fn named_as_earlier(records: [Lot], as_of: Date?, is_last_day: [Bool]) -> List<Bool> {
-  proved require is_last_day.size == records.size
-    and every i, lot in records { is_last_day[i] == is_on_last_day(records, as_of, lot) }
+fn flag_led_to(records: [Lot], as_of: Date?, on_last_day: [Bool]) -> List<Bool> {
+  proved require on_last_day.size == records.size
+    and every i, lot in records { on_last_day[i] == is_on_last_day(records, as_of, lot) }
 
   claim result.size == records.size
   claim if have_distinct_ids(records) {
@@ -262,7 +262,7 @@ fn named_as_earlier(records: [Lot], as_of: Date?, is_last_day: [Bool]) -> List<B
   }
 
   by_key = positions(records)
-  var sources = List.filled_by(records.size, i => own_source(is_last_day[i], i))
+  var sources = List.filled_by(records.size, i => own_source(on_last_day[i], i))
   var pending = List.filled_by(records.size, i => Size(i))
   proof starts_sound(records, as_of, sources)
 
@@ -301,9 +301,9 @@ fn named_as_earlier(records: [Lot], as_of: Date?, is_last_day: [Bool]) -> List<B
     sources_are_exact(records, as_of, sources, by_key)
   }
 
-  List.filled_by(records.size, i => is_last_day[i] and sources[i] is :several_sales)
+  List.filled_by(records.size, i => on_last_day[i] and sources[i] is :several_sales)
 }
 
-fn own_source(is_last_day: Bool, at: Size) -> Sources {
-  if is_last_day { :one_sale(at) } else { :no_sale }
+fn own_source(on_last_day: Bool, at: Size) -> Sources {
+  if on_last_day { :one_sale(at) } else { :no_sale }
 }

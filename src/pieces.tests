@@ -40,7 +40,7 @@ test "two sales that refer to the same missing record are one piece" {
 test "a withdrawn lot carries a chain, but is never the latest sale" {
   expect latest([sold("a", 1), withdrawn("w", "a"), sold("c", 3, "w")]) == "c"
   expect latest([sold("a", 1), withdrawn("w", "a")]) == "a"
-  expect standings([withdrawn("w")], none) == [Standing { latest: none, is_tied: false }]
+  expect standings([withdrawn("w")], none) == [Standing { latest: none, is_contender: false }]
 }
 
 test "dates decide when references run backward or in a circle" {
