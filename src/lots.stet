@@ -82,30 +82,20 @@ pub fn read(text: Str) -> List<Lot> {
     lots.push(Lot { id, earlier: read_earlier(row), description, outcome: read_outcome(row) })
   })
 
-  check_missing_ids(lots, lines_by_id)
+  check_references(lots, lines_by_id)
   lots
 }
 
-// Refuses the entries in `earlier` that are no record's id, and can't be taken for a missing one.
-fn check_missing_ids(lots: [Lot], lines_by_id: Map<Text, Int>) {
-  var first_lines = Map<Text, Int>()
+// An entry in `earlier` may be no record's id, unless it's one of two slips. They're looked for in
+// one pass, so that the one on the earlier line is reported.
+fn check_references(lots: [Lot], lines_by_id: Map<Text, Int>) {
+  var remark_lines = Map<Text, Int>()
   for lot in lots {
     line = lines_by_id[lot.id.key]
-    for id in lot.earlier {
-      if lines_by_id.has(id.key) { continue }
-      if id.names_several_records(lines_by_id) {
-        message = "earlier has \"{id.text}\", but ids are separated by semicolons"
-        fail Mistake { line, message }
-      }
-
-      // Records that name the same missing id are one piece, so a remark such as "not known" or "0"
-      // would join all that have it. Remarks can't all be listed, so such an id needs a number.
-      if id.is_numbered() { continue }
-      first_line = first_lines.get_or_insert(id.key, line)
-      if first_line == line { continue }
-      message = "earlier has \"{id.text}\", as on line {first_line}, but no record has that id. "
-        + "Remove it, or use an id such as A1 if they're the same piece"
-      fail Mistake { line, message }
+    for entry in lot.earlier {
+      if lines_by_id.has(entry.key) { continue }
+      refuse_ids_run_together(entry, line, lines_by_id)
+      refuse_shared_remark(entry, line, edit remark_lines)
     }
   }
 }
@@ -113,9 +103,24 @@ fn check_missing_ids(lots: [Lot], lines_by_id: Map<Text, Int>) {
 const word_separators = ascii_set(" /&+")
 
 // Taken as one id, "A1 A2" would link to neither record, and the piece would count three times.
-fn Id.names_several_records(self, lines_by_id: Map<Text, Int>) -> Bool {
-  lines = @text.split_in(word_separators).filter_map(word => lines_by_id.get(spelling.key(word)))
-  Set.of(lines).size > 1
+fn refuse_ids_run_together(entry: Id, line: Int, lines_by_id: Map<Text, Int>) {
+  named =
+    entry.text.split_in(word_separators).filter_map(word => lines_by_id.get(spelling.key(word)))
+  if Set.of(named).size < 2 { return }
+  message = "earlier has \"{entry.text}\", but ids are separated by semicolons"
+  fail Mistake { line, message }
+}
+
+// Records that name the same missing id are one piece, so a remark such as "not known" or "0" would
+// join all that have it. Remarks can't all be listed, so such an id needs a number.
+// `remark_lines` keeps the line on which each remark was first seen.
+fn refuse_shared_remark(entry: Id, line: Int, edit remark_lines: Map<Text, Int>) {
+  if entry.is_numbered() { return }
+  first_line = remark_lines.get_or_insert(entry.key, line)
+  if first_line == line { return }
+  message = "earlier has \"{entry.text}\", as on line {first_line}, but no record has that id. "
+    + "Remove it, or use an id such as A1 if they're the same piece"
+  fail Mistake { line, message }
 }
 
 // True of 12, A12 and A0, but not of a zero by itself, which is a way to say that there's none.
