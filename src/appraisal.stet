@@ -1,5 +1,5 @@
 // Decides how each record is treated, and draws the range from those that count.
-part excluded_sales, withdrawn_lots, proofs/excluded_sales, proofs/withdrawn_lots
+part excluded_sales, not_sold_in_time, proofs/excluded_sales, proofs/not_sold_in_time
 
 import time { Date }
 import ./chains { Way, are_one_piece, has_chain, refers }
@@ -47,7 +47,7 @@ pub fn appraise(records: [Lot], footing: Footing, excluded: Exclusions) -> Appra
   claim result.treatments.size == records.size
 
   // Rules 1, 2, 4 and 11: only sales count, each with its premium once, at a rate of its time, and
-  // adjusted once if there's an index. The rest of rule 2 is proved in withdrawn_lots.stet.
+  // adjusted once if there's an index. The rest of rule 2 is proved in not_sold_in_time.stet.
   claim every i, lot in records {
     if result.treatments[i] is :counted(working) {
       lot.outcome is :sold(sale) and is_restated(sale, footing, working)

@@ -1,4 +1,4 @@
-// The lemmas that the claims in withdrawn_lots.stet are proved by.
+// The lemmas that the claims in not_sold_in_time.stet are proved by.
 part of appraisal
 
 proof fn same_latest_sales(a: [Lot], b: [Lot], as_of: Date?) {
