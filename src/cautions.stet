@@ -88,7 +88,7 @@ fn about_suspected_resales(records: [Lot], standings: [Standing]) -> List<Text> 
 // or whether letters are composed.
 fn wording(description: Str) -> List<Text> {
   var spaced = ""
-  for c in text_search.fold(unicode.nfd(spelling.plain(description))).chars {
+  for c in text_search.fold(unicode.nfd(spelling.normalize_characters(description))).chars {
     spaced.push_char(if unicode.is_punctuation_or_symbol(c) { ' ' } else { c })
   }
 

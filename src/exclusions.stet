@@ -17,11 +17,11 @@ pub fn read(requests: [Text], records: [Lot]) -> Exclusions {
   var reasons = Map<Text, Text>()
   for request in requests {
     (name, rest) = request.cut(',')
-    id = Id(spelling.tidy(name))
+    id = Id(spelling.normalize_spaces(name))
     at = positions.get(id.key)
       else fail BadRequest { message: "no record has the id \"{id.text}\"" }
     spelled = records[at].id.text
-    reason = spelling.tidy(rest else "")
+    reason = spelling.normalize_spaces(rest else "")
     if reason.is_empty() {
       fail BadRequest { message: "{spelled} needs a reason, after a comma" }
     }

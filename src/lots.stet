@@ -138,7 +138,7 @@ fn read_earlier(row: Row) -> List<Id> {
     fail row.unexpected("earlier", "ids separated by semicolons")
   }
 
-  names = row.text("earlier").split(';').map(name => spelling.tidy(name))
+  names = row.text("earlier").split(';').map(name => spelling.normalize_spaces(name))
   ids = names.filter(name => not name.is_empty()).map(name => Id(name))
   if ids.any(id => placeholders.has(id.key)) { fail row.unexpected("earlier", "ids, or blank") }
   ids

@@ -31,7 +31,10 @@ fn read_rows(text: Str, columns: [Str], handle: fn(Row) fails Mistake) {
 
     stray_quotes.check(reader, header.separator, header.names.size)
     var cells = Map<Text, Text>()
-    for i, column in columns { cells[column] = spelling.tidy(reader.row[positions[i]]) }
+    for i, column in columns {
+      cells[column] = spelling.normalize_spaces(reader.row[positions[i]])
+    }
+
     if cells.any((_, cell) => not cell.is_empty()) { handle(Row(reader.line, cells)) }
   }
 }
