@@ -20,6 +20,15 @@ pub proof fn an_excluded_price_is_ignored(
 
   prices_choose_no_latest_sale(a, b, footing.as_of())
   if appraise(a, footing, excluded) returns x and appraise(b, footing, excluded) returns y {
+    prove every i in 0..a.size {
+      (x.treatments[i] is :counted(_) | :unpriced(_))
+        == (y.treatments[i] is :counted(_) | :unpriced(_))
+    }
+
+    prove every i in 0..a.size {
+      (x.treatments[i] is :counted(_)) == (y.treatments[i] is :counted(_))
+    }
+
     same_counted_prices(x.treatments, y.treatments)
   }
 }
