@@ -1,8 +1,30 @@
 # Comparable Sale Adjuster
 
-`comps` estimates an antique's value range from auction results. It restates each result as the
-total that the buyer paid, in one currency, leaves out withdrawn lots and repeat sales, and shows
-the working for every record.
+`comps` is a terminal command that helps an appraiser to value an antique. You give it your
+comparables, which are auction results for similar pieces. It prints a value range, and shows how it
+treated every record, so that you can check each figure by hand.
+
+Auction results can't be compared as they stand. The winning bid is called the *hammer* price. On
+top of that, the buyer pays the auction house a fee, called the *buyer's premium*. It's a percentage
+of the bid, often in tiers, such as 26% of the first 10,000 and 20% of the rest. Some recorded
+prices include the premium and some don't, and they come in different currencies. So `comps`
+restates each as the *total* that the buyer paid, in one currency. It leaves out the lots that
+didn't sell, and counts a piece that sold several times only once, at its latest sale.
+
+## Getting a range
+List your comparables in a CSV file, with a row for each. Here are the header and three rows of
+[example/sales.csv](example/sales.csv):
+
+    id,date,house,status,price,currency,basis,earlier,description
+    A2,2023-10-04,Maison Varenne,sold,9800,EUR,total,A1,Bureau en noyer
+    A3,2026-03-12,Ashby's,sold,"12,000",GBP,hammer,A2,"George I walnut bureau, ex Hartley"
+    B1,2025-11-20,Corwin & Hale,sold,14500,USD,total,,Walnut bureau with feather banding
+
+A3 sold at Ashby's for a hammer price of 12,000 pounds, and it's the piece that sold earlier as A2.
+B1 is another piece, and its price already includes the premium. Two more files hold each house's
+[premiums](example/premiums.csv) and your [exchange rates](example/rates.csv).
+
+From the project's top folder, build the command and ask it for a range in dollars:
 
     stet build -o tmp/comps
     tmp/comps example/sales.csv --currency USD --premiums example/premiums.csv --rates example/rates.csv
@@ -19,13 +41,70 @@ That prints [example/report.txt](example/report.txt), which includes:
       The premium is 26% of 10,000.00 + 20% of 2,000.00.
       GBP 15,000.00 = USD 19,500.00, at 1.3 USD per GBP (2026-03-02)
 
-It exits with 0 if there's a range, 1 if no sale could be counted, 2 for a mistake in a file or an
-option, and 3 if the report couldn't be written, or 141 if that's because a pipe was closed.
+Below the range, the report lists any *cautions*. Those are things to look at before you rely on the
+range, such as a sale that was left out for want of a rate.
+
+**Dates, rates and index levels are taken as you give them.** A mistyped year or an upside-down rate
+gets no caution, so check them in the report.
+
+The command exits with 0 if there's a range, 1 if no sale could be counted, 2 for a mistake in a
+file or an option, and 3 if the report couldn't be written, or 141 if that's because a pipe was
+closed.
+
+## The files
+Each is a UTF-8 CSV file whose header has all of the columns below, in any order. Other columns are
+ignored. Write dates as `2026-03-31`, currencies as `GBP`, and amounts as `12500.50` or
+`"12,500.50"`. Leave out `--premiums` or `--rates` if no sale needs them. Giving either more than
+once is a mistake, so keep all your rates in one file, and all your premiums in another.
+
+Cells are separated by commas, semicolons, tabs or bars. The separator is the first of those that
+gives the header all of its columns, whatever the other headings and cells hold.
+
+An amount can be at most 92233720368547758.07, and a rate or an index level at most
+9223372.036854775807. Anything more is refused as too large.
+
+The **sales** file has a row for each record.
+
+| Column | What it holds |
+|-|-|
+| `id` | Your own name for the record, with no commas or semicolons. No two records can share one. |
+| `date`, `house` | When and where it sold. |
+| `status` | `sold`, `withdrawn` or `unsold`. Only a sale needs a date, a house or a price. |
+| `price`, `currency` | The recorded price, or blank if it wasn't disclosed. |
+| `basis` | `hammer` if the price lacks the premium, `total` if it includes it, or `unknown`. |
+| `earlier` | The ids of earlier records of the same piece, separated by `;`, or blank. |
+| `description` | Free text, or blank. |
+
+The **premiums** file has a row for each tier of a house's premium.
+
+| Column | What it holds |
+|-|-|
+| `house`, `currency` | Whose premium it is, and for sales in which currency. |
+| `since` | The day on which this set of tiers replaced the one before, or blank for the oldest set. |
+| `above`, `percent` | The percentage charged on the part of a bid from this amount up to the next tier. The first tier starts at 0. |
+
+**Repeat the date on every tier of a dated set.** A tier with a blank `since` and an `above` over 0
+is a mistake if the nearest row above it for the same house and currency has a date. Fill in its
+`since`, or move it under the other undated tiers. Otherwise tiers may come in any order.
+
+The **rates** file has a row for each exchange rate, such as `2026-03-02,GBP,USD,1.3`.
+
+| Column | What it holds |
+|-|-|
+| `date`, `from`, `to`, `rate` | On that date, one `from` bought `rate` of `to`. It works in both directions. |
+
+The **index** file is only needed to bring old prices up to date, as the next section shows. It has
+a row for each level of a price index, in any order.
+
+| Column | What it holds |
+|-|-|
+| `date`, `level` | The index's level on that date, written as a rate is, such as `112.5`. Two different levels for one date are a mistake. |
 
 ## Valuing as of a date
 `--as-of DATE` sets the valuation date, and leaves out the sales after it. With it, `--index FILE`
-brings each price up to that date by your price index. **Use an index for prices in the range's
-currency,** since a price is adjusted after it's been converted.
+brings each price up to that date by your price index, whose levels say how the market has risen or
+fallen. **Use an index for prices in the range's currency,** since a price is adjusted after it's
+been converted.
 
     tmp/comps example/sales.csv --currency USD --premiums example/premiums.csv --rates example/rates.csv \
       --as-of 2026-06-30 --index example/index.csv
@@ -71,46 +150,6 @@ earlier one stands in for it. If you name only an earlier sale, the latest still
 Naming a withdrawn or unsold lot, or a sale after the valuation date, changes nothing. It's a
 mistake if the id is no record's, if the reason is missing or blank, or if a record is named twice.
 
-## The files
-Each is a UTF-8 CSV file whose header has all of the columns below, in any order. Other columns are
-ignored. Write dates as `2026-03-31`, currencies as `GBP`, and amounts as `12500.50` or
-`"12,500.50"`. Leave out `--premiums` or `--rates` if no sale needs them. Giving either more than
-once is a mistake, so keep all your rates in one file, and all your premiums in another.
-
-Cells are separated by commas, semicolons, tabs or bars. The separator is the first of those that
-gives the header all of its columns, whatever the other headings and cells hold.
-
-An amount can be at most 92233720368547758.07, and a rate or an index level at most
-9223372.036854775807. Anything more is refused as too large.
-
-| Sales | |
-|-|-|
-| `id` | Your own name for the record, with no commas or semicolons. |
-| `date`, `house` | When and where it sold. |
-| `status` | `sold`, `withdrawn` or `unsold`. Only a sale needs a date, a house or a price. |
-| `price`, `currency` | The recorded price, or blank if it wasn't disclosed. |
-| `basis` | `hammer` if the price lacks the premium, `total` if it includes it, or `unknown`. |
-| `earlier` | The ids of earlier records of the same piece, separated by `;`, or blank. |
-| `description` | Free text, or blank. |
-
-| Premiums, a row for each tier | |
-|-|-|
-| `house`, `currency` | Whose premium it is, and for sales in which currency. |
-| `since` | The day on which this set of tiers replaced the one before, or blank for the oldest set. |
-| `above`, `percent` | The percentage charged on the part of a bid from this amount up to the next tier. The first tier starts at 0. |
-
-**Repeat the date on every tier of a dated set.** A tier with a blank `since` and an `above` over 0
-is a mistake if the nearest row above it for the same house and currency has a date. Fill in its
-`since`, or move it under the other undated tiers. Otherwise tiers may come in any order.
-
-| Rates | |
-|-|-|
-| `date`, `from`, `to`, `rate` | On that date, one `from` bought `rate` of `to`. It works in both directions. |
-
-| Index, in any order | |
-|-|-|
-| `date`, `level` | The index's level on that date, written as a rate is, such as `112.5`. Two different levels for one date are a mistake. |
-
 ## How it decides
 - **Rates.** A sale gets the newest rate dated on it or up to 31 days before. `--max-rate-age DAYS`
   changes that limit.
@@ -151,8 +190,8 @@ they've been read:
 - **With an index,** a counted price is adjusted exactly once, after the premium and the conversion,
   and is right to the nearest cent. Both levels are the newest of your own that aren't after their
   dates, and neither is too old. With no index, nothing is adjusted.
-- **The working** that's handed to the report has the very premium, tiers, rate and sale date's
-  level that gave the total. That holds for a replaced or excluded sale too.
+- **The working** that's handed to the report has the very premium, tiers, rate and levels that
+  gave the price. That holds for a replaced or excluded sale too.
 - **The valuation date.** Every sale after that date is left out for that reason, and no other sale
   is. Such a sale matters no more than a withdrawn lot does, whatever its price. No counted price
   uses a rate, premium or level from after that date.
@@ -177,19 +216,24 @@ they've been read:
   the same way from the same sales.
 
 The proofs stop at reading and at printing. These are only tested:
-- Reading the files and the options, and which spellings are the same id or house. So it isn't
+- **Reading.** Tests cover the files, the options, and which spellings match. So it isn't
   proved that every row becomes a record. Stray quotes can still hide one, in a cell or a heading,
   as when a space follows most of its separators: check the number of records on the report's
   `Counted` line. Of reading, it's only proved that no two records share an id, and that sorting the
   rates or the levels loses and adds none.
-- The report's text: that it has every record, prints the appraisal's figures, and says "below",
-  "within" or "above the range". All but its cautions is compared with an independent model, in
-  src/model.tests, on generated records from three houses in four currencies, with and without a
-  valuation date, an index and exclusions.
-- The cautions and the exit codes, by examples. On generated records too, that a caution comes
-  exactly when a missing id joins records, or when other ids would change a piece's latest sale.
-- That a caution never changes the range.
-- That deleting the rates, premiums and levels dated after the valuation date changes nothing.
-- That the order of the records makes no difference, and nor does the separator.
-- That a run finishes without a crash, since the proofs only cover runs that do. The largest test
-  has 200,000 records and 100,000 rates, with 100,000 levels or 10,000 exclusions.
+- **The report's text.** Tests check that it has every record, prints the appraisal's figures, and
+  says "below", "within" or "above the range". All but its cautions is compared with an independent
+  model, in src/model.tests, on generated records from three houses in four currencies, with and
+  without a valuation date, an index and exclusions.
+- **The cautions and the exit codes** are tested by examples. Tests on generated records also check
+  that a caution comes exactly when a missing id joins records, or when other ids would change a
+  piece's latest sale.
+- **What makes no difference.** Tests check that a caution never changes the range, and that the
+  order of the records and the choice of separator don't. They also check that deleting the rates,
+  premiums and levels dated after the valuation date changes nothing.
+- **Crashes.** The proofs only cover runs that finish, so it's only tested that a run does. The
+  largest test has 200,000 records and 100,000 rates, with 100,000 levels or 10,000 exclusions.
+
+Run `stet prove` to check the proofs, and `stet test --scripts` to run the tests. Each module's
+tests are beside it in src/. Those of the whole command are in src/main.tests and, by subject, in
+src/end_to_end/. The scripts in test/ run the built program.
